@@ -1,0 +1,20 @@
+// The six neighbors, in the order in which they act each week.
+
+pub table Neighbor | title: Str | day: Str {
+  agnes            | "Agnes"    | "Monday"
+  boris            | "Boris"    | "Tuesday"
+  cleo             | "Cleo"     | "Wednesday"
+  dev              | "Dev"      | "Thursday"
+  edie             | "Edie"     | "Friday"
+  fitz             | "Fitz"     | "Saturday"
+}
+
+// Who acts this many deeds later, or earlier if it's negative. The week goes round.
+pub fn Neighbor.after(self, deeds: Int) -> Neighbor {
+  claim Int(result) == (Int(self) + deeds).floor_mod(6)
+
+  Neighbor.all[(Int(self) + deeds).floor_mod(6)]
+}
+
+expect Neighbor.fitz.after(1) == :agnes
+expect Neighbor.boris.after(-3) == :edie

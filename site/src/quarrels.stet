@@ -1,0 +1,31 @@
+// Each issue of the comic tangles the same six neighbors in a different way.
+import ./circle { Circle }
+
+// Par is the fewest weeks in which the circle can be turned kind.
+pub table Quarrel | title: Str        | par: Int {
+  usual_week      | "The Usual Week"  | 3
+  short_fuses     | "Short Fuses"     | 2
+  bad_blood       | "Bad Blood"       | 3
+  long_grudge     | "The Long Grudge" | 4
+}
+
+pub fn Quarrel.circle(self) -> Circle {
+  match self {
+    :usual_week => Circle {
+      targets: [:cleo, :dev, :fitz, :agnes, :boris, :edie],
+      conducts: [:petty, :cruel, :petty, :petty, :petty, :cruel],
+    }
+    :short_fuses => Circle {
+      targets: [:cleo, :fitz, :boris, :agnes, :dev, :edie],
+      conducts: [:petty, :cruel, :petty, :cruel, :cruel, :petty],
+    }
+    :bad_blood => Circle {
+      targets: [:boris, :dev, :agnes, :fitz, :cleo, :edie],
+      conducts: [:cruel, :cruel, :cruel, :petty, :petty, :petty],
+    }
+    :long_grudge => Circle {
+      targets: [:boris, :cleo, :edie, :agnes, :fitz, :dev],
+      conducts: [:cruel, :cruel, :cruel, :petty, :cruel, :cruel],
+    }
+  }
+}

@@ -1,0 +1,94 @@
+// A telling cuts the circle at one deed, and reads each deed in the light of those before it.
+import ./circle { Circle, Deed }
+import ./neighbors { Neighbor }
+
+pub table Reading | title: Str {
+  attack          | "Attack"
+  revenge         | "Revenge"
+  patience        | "Patience"
+  kindness        | "Kindness"
+}
+
+// The provocation is the earlier deed that harmed this one's doer, if the telling has one.
+pub data Scene { deed: Deed, provocation: Deed? }
+
+pub fn Scene.reading(self) -> Reading {
+  match @provocation {
+    none => if @deed.conduct == :kind { :kindness } else { :attack }
+    some(suffered) => if @deed.conduct.harm < suffered.conduct.harm { :patience } else { :revenge }
+  }
+}
+
+// A telling holds no deeds of its own, so it can't drop, repeat or reorder any.
+pub data Telling { circle: Circle, start: Neighbor }
+
+// How many deeds are told before this neighbor's.
+pub fn Telling.place(self, doer: Neighbor) -> Int {
+  claim 0 <= result < 6 and @start.after(result) == doer
+
+  (Int(doer) - Int(@start)).floor_mod(6)
+}
+
+pub fn Telling.scene(self, doer: Neighbor) -> Scene {
+  claim result.deed == @circle.deed(doer)
+  claim (result.provocation is not none) == was_harmed_before(self, doer, @place(doer))
+  claim if result.provocation is some(suffered) {
+    suffered == @circle.deed(suffered.doer)
+      and suffered.target == doer
+      and suffered.conduct != :kind
+      and @place(suffered.doer) < @place(doer)
+  }
+
+  deed = @circle.deed(doer)
+  for place in 0..@place(doer) {
+    earlier = @circle.deed(@start.after(place))
+    if earlier.target == doer and earlier.conduct.harm > 0 {
+      return Scene { deed, provocation: earlier }
+    }
+  }
+
+  Scene { deed, provocation: none }
+}
+
+// The panels of the comic, from first to last.
+pub fn Telling.scenes(self) -> List<Scene> {
+  // It has the same six current deeds once each, in the same circular order.
+  claim result.size == 6 and result[0].deed.doer == @start
+  claim every doer: Neighbor {
+    every i in 0..6 {
+      (result[i].deed == @circle.deed(doer)) == (i == @place(doer))
+    }
+  }
+
+  claim every i in 1..6 { result[i].deed.doer == result[i - 1].deed.doer.after(1) }
+
+  // An act is retaliation only if its doer was harmed in an earlier panel.
+  claim every i in 0..6 {
+    if result[i].reading() is :revenge | :patience {
+      any j in 0..i { harms(result[j].deed, result[i].deed.doer) }
+    }
+  }
+
+  // Nobody is shown attacking after they were harmed, or shown badly for being kind.
+  claim every i in 0..6 {
+    every j in 0..i {
+      if harms(result[j].deed, result[i].deed.doer) { result[i].reading() != :attack }
+    }
+  }
+
+  claim every scene in result {
+    if scene.deed.conduct == :kind { scene.reading() is :kindness | :patience }
+  }
+
+  List.filled_by(6, place => @scene(@start.after(place)))
+}
+
+spec fn harms(deed: Deed, victim: Neighbor) -> Bool {
+  deed.target == victim and deed.conduct != :kind
+}
+
+spec fn was_harmed_before(telling: Telling, victim: Neighbor, place: Int) -> Bool {
+  any other: Neighbor {
+    telling.place(other) < place and harms(telling.circle.deed(other), victim)
+  }
+}
