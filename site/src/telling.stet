@@ -87,7 +87,7 @@ spec fn harms(deed: Deed, victim: Neighbor) -> Bool {
   deed.target == victim and deed.conduct != :kind
 }
 
-spec fn was_harmed_before(telling: Telling, victim: Neighbor, place: Int) -> Bool {
+pub spec fn was_harmed_before(telling: Telling, victim: Neighbor, place: Int) -> Bool {
   any other: Neighbor {
     telling.place(other) < place and harms(telling.circle.deed(other), victim)
   }
