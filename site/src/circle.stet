@@ -15,3 +15,25 @@ pub data Circle { targets: [Neighbor; 6], conducts: [Conduct; 6] }
 pub fn Circle.deed(self, doer: Neighbor) -> Deed {
   Deed { doer, target: @targets[Int(doer)], conduct: @conducts[Int(doer)] }
 }
+
+pub fn Conduct.softened(self) -> Conduct {
+  claim result.harm == max(@harm - 1, 0)
+
+  if self == :cruel { :petty } else { :kind }
+}
+
+// Those who still do harm.
+pub fn Circle.quarrelers(self) -> List<Neighbor> {
+  Neighbor.all.filter(doer => @deed(doer).conduct != :kind)
+}
+
+// With one quarreler left, the harm no longer goes round, but no version can reach them either.
+pub type Ending = kind | broken(holdout: Neighbor)
+
+pub fn Circle.ending(self) -> Ending? {
+  match @quarrelers() {
+    [] => Ending.kind
+    [holdout] => Ending.broken(holdout)
+    else => none
+  }
+}

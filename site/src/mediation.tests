@@ -1,0 +1,38 @@
+import ./quarrels { Quarrel }
+
+fn play_week(edit mediation: Mediation, start: Neighbor, doors: [Neighbor]) {
+  for door in doors { expect mediation.knock(start, door) }
+  expect mediation.end_week()
+}
+
+test "a promise is kept only when the week ends, and knocking twice wins just one" {
+  var mediation = Mediation(Quarrel.usual_week.circle())
+  expect not mediation.end_week()
+  expect mediation.knock(:agnes, :boris)
+  expect not mediation.knock(:agnes, :boris)
+  expect mediation.circle().deed(:boris).conduct == :cruel
+  expect mediation.end_week()
+  expect mediation.circle().deed(:boris).conduct == :petty
+}
+
+test "a second version can't be told in the same week" {
+  var mediation = Mediation(Quarrel.usual_week.circle())
+  expect not mediation.knock(:agnes, :cleo)
+  expect mediation.knock(:cleo, :cleo)
+  expect not mediation.knock(:agnes, :agnes)
+}
+
+test "the circle turns kind if the last ones soften together, and breaks if one is left" {
+  var mediation = Mediation(Quarrel.usual_week.circle())
+  play_week(edit mediation, :agnes, [:agnes, :boris, :edie])
+  play_week(edit mediation, :fitz, [:fitz, :boris, :cleo])
+  expect mediation.circle().ending() is none
+
+  var hasty = copy mediation
+  play_week(edit hasty, :dev, [:dev])
+  expect hasty.circle().ending() == some(:broken(:fitz))
+
+  play_week(edit mediation, :dev, [:dev, :fitz])
+  expect mediation.circle().ending() == some(:kind)
+  expect mediation.past.size == 3
+}
