@@ -1,4 +1,5 @@
 import ./captions { caption, remark }
+import ./picture { Picture }
 import ./telling { Scene, Telling }
 
 pub view Comic(version: Telling) {
@@ -14,6 +15,7 @@ view Panel(scene: Scene, place: Int) {
 
   <li class="panel reads-{scene.reading().name}">
     <p class="caption">{@words.opening}<strong>{@words.slant}</strong>{@words.fact}</p>
+    <Picture scene={scene}/>
     <div class="punchline">
       <q>{remark(scene.deed.doer, scene.reading())}</q>
       <span class="stamp" key={scene.reading()}>{scene.reading().title}</span>

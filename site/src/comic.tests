@@ -15,3 +15,12 @@ test "the comic opens on Monday, and frames each deed by what came before" {
   expect tab.texts(css(".stamp"))
     == ["Attack", "Attack", "Revenge", "Patience", "Attack", "Revenge"]
 }
+
+test "a panel draws its doer, its target and whoever provoked it" {
+  tab = open_tab("/")
+  expect tab.attribute(css(".panel:nth-child(4) .doer .face"), "data-who") == "dev"
+  expect tab.attribute(css(".panel:nth-child(4) .target .face"), "data-who") == "agnes"
+  expect tab.attribute(css(".panel:nth-child(4) .memory .face"), "data-who") == "boris"
+  expect tab.count(css(".panel:nth-child(4) .halo")) == 1
+  expect tab.count(css(".panel .horns")) == 3 and tab.count(css(".panel .memory")) == 3
+}
