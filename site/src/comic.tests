@@ -24,3 +24,9 @@ test "a panel draws its doer, its target and whoever provoked it" {
   expect tab.count(css(".panel:nth-child(4) .halo")) == 1
   expect tab.count(css(".panel .horns")) == 3 and tab.count(css(".panel .memory")) == 3
 }
+
+test "each panel draws its own deed, as harshly as it was done" {
+  tab = open_tab("/")
+  expect tab.texts(css(".props text")) == ["dribble", "BWAAP!", "clonk", "pfft", "HONK!"]
+  expect tab.attribute(css(".sitter .face"), "data-who") == "boris"
+}

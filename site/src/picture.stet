@@ -3,6 +3,7 @@
 import ./circle { Conduct }
 import ./faces { Emblem, Face, Figure, Mood, color, mood_for, skin }
 import ./neighbors { Neighbor }
+import ./props { Props }
 import ./telling { Reading, Scene }
 
 pub view Picture(scene: Scene) {
@@ -23,6 +24,7 @@ pub view Picture(scene: Scene) {
       <Arm who={deed.target} x={36} y={hand_height}/>
       <Figure who={deed.target} mood={reaction(deed.conduct)}/>
     </g>
+    <Props deed={deed}/>
     if scene.provocation is some(suffered) { <Memory culprit={suffered.doer}/> }
   </svg>
 }
