@@ -13,6 +13,7 @@
 }
 
 body {
+  min-height: 100dvh;
   background: radial-gradient(#2b223312 1px, transparent 1.4px) 0 0 / 9px 9px, var(--paper);
   color: var(--ink);
 }

@@ -1,7 +1,35 @@
 main {
-  max-width: 1440px;
+  display: grid;
+  grid-template:
+    "header header"
+    "desk strip"
+    "round street" / minmax(280px, 29%) minmax(0, 1fr);
+  gap: 10px 22px;
+  max-width: 1400px;
   margin: 0 auto;
-  padding: 10px clamp(10px, 2vw, 28px) 32px;
+  padding: 10px clamp(10px, 2vw, 28px) 24px;
   background: none;
   color: var(--ink);
+}
+
+header { grid-area: header; display: flex; flex-wrap: wrap; align-items: center; gap: 8px 12px; }
+.desk { grid-area: desk; }
+.strip { grid-area: strip; }
+
+h1 {
+  margin: 0 auto 0 0;
+  padding: 2px 14px;
+  border: var(--outline);
+  background: var(--yellow);
+  box-shadow: 4px 4px 0 var(--ink);
+  font-size: clamp(1.25rem, 5vw, 1.9rem);
+  font-style: italic;
+  font-weight: 900;
+  text-transform: uppercase;
+  rotate: -1.5deg;
+}
+
+@media (width < 1020px) {
+  main { grid-template: "header" "desk" "strip" "street" "round" / minmax(0, 1fr); }
+  .desk { justify-self: center; width: min(88%, 380px); }
 }

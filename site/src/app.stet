@@ -1,10 +1,11 @@
 import ./comic { Comic }
-import ./quarrels { Quarrel }
-import ./telling { Telling }
+import ./game
+import ./wheel { Wheel }
 
 view Page() {
   <main class="light">
     <header><h1>"Who Started It"</h1></header>
-    <Comic version={Telling { circle: Quarrel.usual_week.circle(), start: :agnes }}/>
+    <div class="desk"><Wheel/></div>
+    <div class="strip"><Comic version={game.version}/></div>
   </main>
 }

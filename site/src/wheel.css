@@ -1,0 +1,19 @@
+.wheel { position: relative; }
+
+.dial {
+  --turn-time: 0.35s;
+  display: block;
+  width: 100%;
+  height: auto;
+  cursor: grab;
+  touch-action: none;
+  user-select: none;
+}
+
+.held { --turn-time: 0s; cursor: grabbing; }
+.rotor { transition: rotate var(--turn-time) ease-out; }
+.shadow { fill: var(--ink); }
+
+button { position: absolute; bottom: 10px; }
+.earlier { left: 0; }
+.later { right: 0; }

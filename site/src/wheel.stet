@@ -1,0 +1,82 @@
+// The wheel that chooses where the account begins.
+import icons { Icon }
+import ./dial { angle_of, notch_degrees, to_notches, turn_between }
+import ./game
+import ./wheel_face { Marker, WheelFace }
+
+// A press that turns the wheel by fewer degrees than this is a tap.
+const tap_degrees = 6.0
+
+// How far the arrows in the middle reach, as a share of the picture's width.
+const hub_radius = 0.25
+
+data Grip { pointer: Int, pointer_angle: F64, rotation: F64, traveled: F64 = 0.0 }
+
+pub view Wheel() {
+  var grip: Grip? = none
+  live rotation = @grip?.rotation else (-F64(game.notch) * notch_degrees)
+
+  fn take_hold(press: PointerEvent) {
+    if press.button != 0 { return }
+    @grip = Grip { pointer: press.id, pointer_angle: pointer_angle(press), rotation: @rotation }
+  }
+
+  fn drag(move: PointerEvent) {
+    held = @grip else return
+    if held.pointer != move.id { return }
+    turn = turn_between(held.pointer_angle, pointer_angle(move))
+    @grip = Grip {
+      pointer: move.id,
+      pointer_angle: pointer_angle(move),
+      rotation: held.rotation + turn,
+      traveled: held.traveled + turn.abs(),
+    }
+
+    game.turn_to(to_notches(-@rotation))
+  }
+
+  fn let_go(release: PointerEvent) {
+    held = @grip else return
+    if held.pointer != release.id { return }
+    if held.traveled < tap_degrees and is_on_rim(release) {
+      game.turn_by(to_notches(pointer_angle(release)))
+    }
+
+    @grip = none
+  }
+
+  <div class="wheel">
+    <svg
+      class="inked dial"
+      class.held={@grip is not none}
+      viewBox="-210 -210 420 420"
+      role="img"
+      aria-label="The circle of six deeds, cut so that it begins with {game.version.start.title}"
+      on.pointerdown={take_hold(event)}
+      on.pointermove={drag(event)}
+      on.pointerup={let_go(event)}
+      on.pointercancel={@grip = none}
+    >
+      <circle class="shadow" cx="4" cy="5" r="190"/>
+      <g class="rotor" style.rotate="{@rotation}deg">
+        <WheelFace version={game.version} rotation={@rotation}/>
+      </g>
+      <Marker/>
+    </svg>
+    <button class="icon earlier" aria-label="Begin a day earlier" on.click={game.turn_by(-1)}>
+      <Icon name={icons.rotate_cw}/>
+    </button>
+    <button class="icon later" aria-label="Begin a day later" on.click={game.turn_by(1)}>
+      <Icon name={icons.rotate_ccw}/>
+    </button>
+  </div>
+}
+
+fn pointer_angle(pointer: PointerEvent) -> F64 {
+  angle_of(pointer.x - pointer.width / 2.0, pointer.y - pointer.height / 2.0)
+}
+
+fn is_on_rim(pointer: PointerEvent) -> Bool {
+  (pointer.x - pointer.width / 2.0).hypot(pointer.y - pointer.height / 2.0)
+    > hub_radius * pointer.width
+}

@@ -1,0 +1,66 @@
+import test_tabs { BrowserTab, css, open_blank_tab, open_tab }
+
+with test_tabs
+
+fn begins_on(tab: BrowserTab, day: Str) -> Bool {
+  tab.texts(css(".caption"))[0].starts_with("It all began on {day},")
+}
+
+test "turning the wheel retells the same deeds from another beginning" {
+  tab = open_tab("/")
+  for _ in 0..3 { tab.click("Begin a day earlier") }
+  expect tab.texts(css(".caption")) == [
+    "It all began on Thursday, when Dev blew three leaves at Agnes.",
+    "On Friday, out of nowhere, Edie painted Boris with a red nose.",
+    "On Saturday, quite unprovoked, Fitz set his goose on Edie.",
+    "The next Monday, fuming over Dev’s leaf blower, Agnes watered Cleo’s slippers.",
+    "On Tuesday, fuming over Edie’s painting, Boris blasted his trombone in Dev’s ear.",
+    "On Wednesday, fuming over Agnes’s hose, Cleo served Fitz the burnt bun.",
+  ]
+  expect tab.texts(css(".rider .name"))
+    == ["4. Agnes", "5. Boris", "6. Cleo", "1. Dev", "2. Edie", "3. Fitz"]
+  tab.click("Begin a day later")
+  expect begins_on(tab, "Friday")
+}
+
+test "an arrow runs from the doer to the target" {
+  tab = open_tab("/")
+
+  // Dev, at the bottom, is the patient one, and his target is Agnes, at the top.
+  shaft = tab.attribute(css(".arrow.reads-patience .shaft"), "d") else ""
+  expect shaft.starts_with("M-18.1 93.3") and shaft.ends_with("-15.5 -79.5")
+  expect tab.count(css(".arrow[data-conduct=cruel]")) == 2
+}
+
+test "a tap on a face begins there, and a tap on the middle does nothing" {
+  tab = open_tab("/")
+  for (across, down) in [(125.0, 72.0), (-20.0, 20.0)] {
+    tab.point_at(css(".dial"), across, down)
+    tab.pointer_down()
+    tab.pointer_up()
+    expect begins_on(tab, "Wednesday")
+  }
+}
+
+test "the comic follows a drag, until the wheel is let go" {
+  tab = open_tab("/")
+  tab.point_at(css(".dial"), 125.0, 72.0)
+  tab.pointer_down()
+  tab.point_at(css(".dial"), 0.0, 145.0)
+  expect begins_on(tab, "Saturday")
+  tab.point_at(css(".dial"), -125.0, 72.0)
+  tab.pointer_up()
+  tab.point_at(css(".dial"), 0.0, -145.0)
+  expect begins_on(tab, "Friday")
+}
+
+test "a touch that's interrupted leaves the wheel on a notch" {
+  tab = open_blank_tab()
+  tab.add_touch_screen()
+  tab.visit("/")
+  tab.finger_down(css(".dial"), 125.0, -72.0)
+  tab.finger_move(css(".dial"), 40.0, -145.0)
+  expect tab.count(css(".held")) == 1
+  tab.cancel_touch()
+  expect tab.count(css(".held")) == 0 and begins_on(tab, "Tuesday")
+}
