@@ -15,6 +15,8 @@ main {
 header { grid-area: header; display: flex; flex-wrap: wrap; align-items: center; gap: 8px 12px; }
 .desk { grid-area: desk; }
 .strip { grid-area: strip; }
+.street { grid-area: street; }
+.round { grid-area: round; }
 
 h1 {
   margin: 0 auto 0 0;

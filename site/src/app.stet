@@ -1,11 +1,15 @@
 import ./comic { Comic }
 import ./game
+import ./notebook { Blame, Notebook }
+import ./street { Street }
 import ./wheel { Wheel }
 
 view Page() {
   <main class="light">
     <header><h1>"Who Started It"</h1></header>
-    <div class="desk"><Wheel/></div>
+    <div class="desk"><Wheel/><Blame/></div>
     <div class="strip"><Comic version={game.version}/></div>
+    <div class="street"><Street/></div>
+    <div class="round"><Notebook/></div>
   </main>
 }

@@ -95,3 +95,12 @@ pub table remark(doer: Neighbor, reading: Reading) -> Str {
   :fitz  | :patience => "We’re better than that, Mabel."
   :fitz  | :kindness => "Mabel insisted."
 }
+
+pub fn names(people: [Neighbor]) -> Text {
+  last = people.last() else return "nobody"
+  others = people[..people.size - 1].map(who => who.title).join(", ")
+  if others.is_empty() { last.title } else { "{others} and {last.title}" }
+}
+
+expect names([:dev]) == "Dev"
+expect names([:agnes, :dev, :fitz]) == "Agnes, Dev and Fitz"

@@ -17,7 +17,7 @@ pub view Props(deed: Deed) {
   </g>
 }
 
-view Noise(word: Str, x: Int, y: Int, size: Int) {
+pub view Noise(word: Str, x: Int, y: Int, size: Int) {
   <text transform="translate({x} {y}) rotate(-7)" font-size={size} stroke-width={size / 6 + 1}>
     {word}
   </text>

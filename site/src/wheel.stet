@@ -7,6 +7,9 @@ import ./wheel_face { Marker, WheelFace }
 // A press that turns the wheel by fewer degrees than this is a tap.
 const tap_degrees = 6.0
 
+// Once the week's version is settled, the wheel only gives this much.
+const slack_degrees = 5.0
+
 // How far the arrows in the middle reach, as a share of the picture's width.
 const hub_radius = 0.25
 
@@ -14,11 +17,17 @@ data Grip { pointer: Int, pointer_angle: F64, rotation: F64, traveled: F64 = 0.0
 
 pub view Wheel() {
   var grip: Grip? = none
-  live rotation = @grip?.rotation else (-F64(game.notch) * notch_degrees)
+  live at_rest = -F64(game.notch) * notch_degrees
+  live pulled_to = @grip?.rotation else @at_rest
+  live rotation = if game.is_settled {
+    @pulled_to.clamp(@at_rest - slack_degrees, @at_rest + slack_degrees)
+  } else {
+    @pulled_to
+  }
 
   fn take_hold(press: PointerEvent) {
     if press.button != 0 { return }
-    @grip = Grip { pointer: press.id, pointer_angle: pointer_angle(press), rotation: @rotation }
+    @grip = Grip { pointer: press.id, pointer_angle: pointer_angle(press), rotation: @at_rest }
   }
 
   fn drag(move: PointerEvent) {
@@ -32,7 +41,7 @@ pub view Wheel() {
       traveled: held.traveled + turn.abs(),
     }
 
-    game.turn_to(to_notches(-@rotation))
+    game.turn_to(to_notches(-@pulled_to))
   }
 
   fn let_go(release: PointerEvent) {
@@ -61,7 +70,7 @@ pub view Wheel() {
       <g class="rotor" style.rotate="{@rotation}deg">
         <WheelFace version={game.version} rotation={@rotation}/>
       </g>
-      <Marker/>
+      <Marker is_settled={game.is_settled}/>
     </svg>
     <button class="icon earlier" aria-label="Begin a day earlier" on.click={game.turn_by(-1)}>
       <Icon name={icons.rotate_cw}/>

@@ -1,10 +1,7 @@
 import test_tabs { BrowserTab, css, open_blank_tab, open_tab }
+import ./playing { begins_on }
 
 with test_tabs
-
-fn begins_on(tab: BrowserTab, day: Str) -> Bool {
-  tab.texts(css(".caption"))[0].starts_with("It all began on {day},")
-}
 
 test "turning the wheel retells the same deeds from another beginning" {
   tab = open_tab("/")

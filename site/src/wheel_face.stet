@@ -54,7 +54,7 @@ view Arrow(scene: Scene) {
 }
 
 // What stays still while the wheel turns: the flag at the first deed, and the cut just before it.
-pub view Marker() {
+pub view Marker(is_settled: Bool) {
   cut = "M{point(hub + 4.0, -30.0)}L{point(rim + 16.0, -30.0)}"
 
   <path d={cut} stroke="#fffbee" stroke-width="11"/>
@@ -64,8 +64,10 @@ pub view Marker() {
     <circle cx="-7" cy="-10" r="4.5"/>
     <circle cx="7" cy="-10" r="4.5"/>
   </g>
-  <path d="M-58-208h116v20h-50l-8 9l-8-9h-50z" fill="#ffd23f"/>
-  <text class="flag" y="-193">"IT ALL BEGAN…"</text>
+  <path d="M-64-208h128v20h-56l-8 9l-8-9h-56z" fill="#ffd23f"/>
+  <text class="flag" y="-193">
+    if is_settled { "ON THE RECORD" } else { "IT ALL BEGAN…" }
+  </text>
   <path
     d="M{point(202.0, -22.0)}A202 202 0 0 1 0-202l-8-4m8 4l-8 5"
     transform="rotate(44)"

@@ -1,0 +1,54 @@
+import ./circle { Conduct }
+import ./faces { Face, Figure, Mood, color }
+import ./neighbors { Neighbor }
+import ./props { Noise }
+import ./verdict { Verdict }
+
+// Its owner watches from the window until there's a knock, and goes back there after slamming the
+// door.
+pub view House(who: Neighbor, conduct: Conduct, answer: Verdict?) {
+  is_open = answer is not none and answer != some(:rejects)
+  mood = expression(answer, conduct)
+
+  <svg class="inked house" viewBox="0 0 160 108" aria-hidden="true">
+    <path d="M112 20V3h14v17" fill="#c9772b"/>
+    <path d="M12 30h136v80H12z" fill="#fffbee"/>
+    <path d="M3 34L26 10h108l23 24z" fill={color(who)}/>
+    <rect
+      x="24"
+      y="45"
+      width="52"
+      height="46"
+      fill={if conduct == :kind { "#ffe99a" } else { "#c5d5e4" }}
+    />
+    <path d="M92 110V62a22 20 0 0 1 44 0v48z" fill={if is_open { "#ffe99a" } else { color(who) }}/>
+    if is_open {
+      <path d="M50 45v46M24 68h52"/>
+      <path d="M136 58l10-9v60h-10z" fill={color(who)}/>
+      <g transform="translate(114 72) scale(0.66)" stroke-width="2.8">
+        <Figure who={who} mood={mood}/>
+      </g>
+    } else {
+      <g transform="translate(50 72) scale(0.62)" stroke-width="2.8">
+        <Face who={who} mood={mood}/>
+      </g>
+      <circle cx="114" cy="66" r="5" fill="#ffd23f"/>
+      <path d="M106 88h16" stroke-width="4"/>
+    }
+    <path d="M21 91h58l-3 8H24z" fill="#b5653a"/>
+    if conduct == :kind {
+      for x in [24, 33, 67, 76] {
+        <circle cx={x} cy="87" r="4.5" fill="#f2587a" stroke-width="1.5"/>
+      }
+    }
+    if answer == some(:rejects) { <Noise word="SLAM!" x={116} y={58} size={24}/> }
+  </svg>
+}
+
+table expression(answer: Verdict?, conduct: Conduct) -> Mood {
+  _                      | :kind => :happy
+  some(:softens)         | _     => :sheepish
+  some(:rejects)         | _     => :furious
+  some(:feels_justified) | _     => :serene
+  _                      | _     => :peeved
+}

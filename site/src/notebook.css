@@ -1,0 +1,22 @@
+p { margin: 0; font: 1.02rem/1.25 var(--font-story); }
+
+.blame { display: grid; align-content: center; min-height: 6rem; text-align: center; }
+.caught { padding: 8px; border: 2px solid var(--ink); background: var(--yellow); }
+.lineup { display: flex; justify-content: center; }
+.lineup :global(.cameo) { width: 48px; height: 50px; animation: stamp 0.3s; }
+
+.notebook {
+  display: flex;
+  flex-direction: column;
+  gap: 6px;
+  min-height: 100%;
+  padding: 10px 14px 14px;
+  border: var(--outline);
+  border-radius: 4px;
+  background: var(--page-white);
+}
+
+h2 { margin: 0; font-size: 1.15rem; font-style: italic; font-weight: 900; text-transform: uppercase; }
+.advice { flex: 1; }
+.actions { display: flex; flex-wrap: wrap; gap: 8px; margin-top: 4px; }
+.actions .primary { flex: 1; }

@@ -1,0 +1,47 @@
+// The mediator's notes: whom this version blames, and what's left to do this week.
+import ./captions { names }
+import ./faces { Cameo }
+import ./game
+import ./verdict { blamed }
+
+pub view Blame() {
+  live culprits = blamed(game.version)
+
+  <div class="blame" aria-live="polite">
+    if game.is_caught_out {
+      <p class="caught">
+        <b>"Neighbors compare notes!"</b> " Let the week pass before you change your story."
+      </p>
+    } else {
+      <div class="lineup">
+        for who in @culprits { <Cameo who={who} mood={:wicked}/> }
+      </div>
+      <p>
+        "This version blames " <b>{names(@culprits)}</b>
+        if @culprits.size == 1 { " alone." } else { "." }
+      </p>
+    }
+  </div>
+}
+
+pub view Notebook() {
+  <section class="notebook" aria-label="This week">
+    <h2>"Week {game.talks.past.size + 1}"</h2>
+    <p class="advice"><Advice/></p>
+    <div class="actions">
+      <button class="primary" disabled={not game.is_settled} on.click={game.end_week()}>
+        "Let the week pass"
+      </button>
+    </div>
+  </section>
+}
+
+view Advice() {
+  if game.is_settled {
+    <b>{names(game.talks.week.promised)}</b>
+    " will soften. Take this version to other doors, or let the week pass."
+  } else {
+    <b>"Turn the wheel, then knock."</b>
+    " Neighbors soften if they look unprovoked, unless they get all the blame."
+  }
+}

@@ -1,0 +1,24 @@
+// Steps that the page tests share.
+import test_tabs { BrowserTab, css }
+
+pub fn begins_on(tab: BrowserTab, day: Str) -> Bool {
+  tab.texts(css(".caption"))[0].starts_with("It all began on {day},")
+}
+
+pub fn turn_to(tab: BrowserTab, day: Str) {
+  for _ in 0..5 {
+    if not begins_on(tab, day) { tab.click("Begin a day later") }
+  }
+
+  expect begins_on(tab, day)
+}
+
+pub fn knock(tab: BrowserTab, name: Str) { tab.click("Knock on {name}’s door") }
+
+pub fn play_week(tab: BrowserTab, day: Str, doors: [Str]) {
+  turn_to(tab, day)
+  for name in doors { knock(tab, name) }
+  tab.click("Let the week pass")
+}
+
+pub fn habits(tab: BrowserTab) -> Text { tab.texts(css(".habit")).join(", ").replace("is ", "") }

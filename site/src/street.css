@@ -1,0 +1,62 @@
+.talk { display: grid; align-items: center; min-height: 2.9rem; padding-bottom: 6px; }
+.talk p { margin: 0; padding: 5px 16px; line-height: 1.25; text-align: center; }
+.aside { font: italic 1.1rem var(--font-story); }
+
+.speech {
+  position: relative;
+  border: var(--outline);
+  border-radius: 20px;
+  background: white;
+  font-size: 1.02rem;
+  animation: appear 0.25s;
+}
+
+/* The bubble's tail points at the door that was knocked on. */
+.speech::after {
+  content: "";
+  position: absolute;
+  bottom: -10px;
+  left: calc((var(--door) + 0.5) * 100% / 6);
+  width: 16px;
+  height: 16px;
+  border: solid var(--ink);
+  border-width: 0 3px 3px 0;
+  background: linear-gradient(-45deg, white 60%, transparent 60%);
+  rotate: 45deg;
+}
+
+.door-0 { --door: 0; }
+.door-1 { --door: 1; }
+.door-2 { --door: 2; }
+.door-3 { --door: 3; }
+.door-4 { --door: 4; }
+.door-5 { --door: 5; }
+
+.doors { display: grid; grid-template-columns: repeat(6, minmax(0, 1fr)); row-gap: 8px; }
+.door { display: block; padding: 0; border-radius: 0; background: none; cursor: pointer; }
+.door :global(.house) { display: block; width: 100%; height: auto; transition: scale 0.15s; }
+.door:hover :global(.house) { scale: 1.04; }
+
+.plate {
+  position: relative;
+  display: flex;
+  justify-content: center;
+  padding: 3px 0;
+  border-top: var(--outline);
+  background: #e3d5b5;
+  font-size: 0.88rem;
+  white-space: nowrap;
+}
+
+.habit { padding: 0 4px; border-radius: 4px; }
+.promised { margin-left: 3px; background: var(--yellow); }
+
+@media (width < 720px) {
+  .talk { min-height: 5rem; }
+  .doors { grid-template-columns: repeat(3, minmax(0, 1fr)); }
+  .speech::after { display: none; }
+}
+
+@media (width < 1200px) {
+  .plate { font-size: 0.72rem; }
+}

@@ -1,0 +1,53 @@
+// The six front doors, and what's said at them.
+import ./circle { Conduct }
+import ./game
+import ./house { House }
+import ./neighbors { Neighbor }
+import ./verdict { hear }
+
+pub view Street() {
+  <section aria-label="The street">
+    <div class="talk" role="status">
+      if game.visit is some(visit) {
+        <p class="speech door-{Int(visit.door)}" key={visit.words}>
+          <b>"{visit.door.title}: "</b>{visit.words}
+        </p>
+      } else {
+        <p class="aside">"Knock on a door to tell this version."</p>
+      }
+    </div>
+    <div class="doors">
+      for who in Neighbor.all {
+        <Door who={who} conduct={game.version.circle.deed(who).conduct}/>
+      }
+    </div>
+  </section>
+}
+
+view Door(who: Neighbor, conduct: Conduct) {
+  live has_promised = game.talks.week.promised.has(who)
+  live answer = if @has_promised or game.visit?.door == who {
+    some(hear(game.version, who))
+  } else {
+    none
+  }
+
+  <button
+    class="plain door"
+    aria-label="Knock on {who.title}’s door"
+    aria-describedby="habit-{who.name}"
+    on.click={game.knock(who)}
+  >
+    <House who={who} conduct={conduct} answer={@answer}/>
+    <span class="plate">
+      <b>{who.title}</b>
+      <span class="habit" class.promised={@has_promised} id="habit-{who.name}">
+        if @has_promised {
+          "{conduct.name} → {conduct.softened().name}"
+        } else {
+          "is {conduct.name}"
+        }
+      </span>
+    </span>
+  </button>
+}

@@ -1,0 +1,49 @@
+import test_tabs { css, open_tab }
+import ./playing { begins_on, habits, knock, play_week, turn_to }
+
+with test_tabs
+
+test "an unprovoked neighbor promises once, and the deed changes when the week passes" {
+  tab = open_tab("/")
+  expect tab.texts(css(".blame p")) == ["This version blames Agnes, Boris and Edie."]
+  knock(tab, "Boris")
+  knock(tab, "Boris")
+  expect tab.has_text(css(".speech"), "You have my word already.")
+  expect habits(tab) == "petty, cruel → petty, petty, petty, petty, cruel"
+  expect tab.has_text(css(".comic"), "Boris blasted")
+
+  tab.double_click("Let the week pass")
+  expect habits(tab) == "petty, petty, petty, petty, petty, cruel"
+  expect tab.has_text(css(".comic"), "Boris played a rude note at Dev.")
+  expect tab.is_visible("Week 2")
+}
+
+test "a provoked neighbor changes nothing, and the wheel stays free" {
+  tab = open_tab("/")
+  knock(tab, "Cleo")
+  expect tab.has_text(css(".speech"), "Cleo: You said it yourself: Agnes’s hose came first.")
+  expect tab.is_disabled("Let the week pass")
+  turn_to(tab, "Tuesday")
+  expect tab.count(css(".speech")) == 0
+}
+
+test "a neighbor who gets all the blame slams the door" {
+  tab = open_tab("/")
+  play_week(tab, "Tuesday", ["Boris", "Edie"])
+  play_week(tab, "Thursday", ["Dev", "Fitz", "Boris"])
+  turn_to(tab, "Monday")
+  expect tab.texts(css(".blame p")) == ["This version blames Agnes alone."]
+  knock(tab, "Agnes")
+  expect tab.has_text(css(".speech"), "all my fault") and tab.texts(css(".house text")) == ["SLAM!"]
+  expect habits(tab) == "petty, kind, petty, kind, kind, petty"
+}
+
+test "a version that's been believed can't be changed until the week has passed" {
+  tab = open_tab("/")
+  knock(tab, "Agnes")
+  tab.click("Begin a day later")
+  expect begins_on(tab, "Monday") and tab.has_text(css(".blame"), "Neighbors compare notes!")
+  tab.click("Let the week pass")
+  expect begins_on(tab, "Monday")
+  turn_to(tab, "Tuesday")
+}
