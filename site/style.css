@@ -38,6 +38,16 @@ button:not(.plain, [role="tab"]) {
   &:disabled { box-shadow: none; opacity: 0.45; }
 }
 
+dialog {
+  border: var(--outline);
+  border-radius: 6px;
+  background: var(--page-white);
+  box-shadow: 8px 8px 0 var(--ink);
+  color: var(--ink);
+}
+
+h2 { margin: 0; font-size: 1.15rem; font-style: italic; font-weight: 900; text-transform: uppercase; }
+
 /* The pen that every drawing is outlined with. */
 .inked {
   stroke: var(--ink);

@@ -1,3 +1,5 @@
+import widgets/dialog
+import widgets/tooltips
 import ./comic { Comic }
 import ./game
 import ./notebook { Blame, Notebook }
@@ -11,5 +13,7 @@ view Page() {
     <div class="strip"><Comic version={game.version}/></div>
     <div class="street"><Street/></div>
     <div class="round"><Notebook/></div>
+    <dialog.ConfirmDialog/>
+    <tooltips.Tooltips/>
   </main>
 }

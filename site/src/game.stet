@@ -1,6 +1,7 @@
 // The page's state.
+import storage
+import ./casefile { Casefile, Move }
 import ./dial { nearest_notch, start_at }
-import ./mediation { Mediation }
 import ./neighbors { Neighbor }
 import ./quarrels { Quarrel }
 import ./replies { reply }
@@ -8,7 +9,10 @@ import ./telling { Telling }
 
 pub data Visit { door: Neighbor, words: Text }
 
-pub var talks = Mediation(Quarrel.usual_week.circle())
+live saved = storage.slot("casefile", Casefile {}, on.outside_change: leave_doorstep())
+pub live talks = @saved.value.replay(Quarrel.usual_week.circle())
+pub live has_begun = not @saved.value.moves.is_empty()
+
 pub var visit: Visit? = none
 var chosen_notch = 0
 
@@ -30,13 +34,32 @@ pub fn turn_by(notches: Int) { turn_to(@notch + notches) }
 pub fn knock(door: Neighbor) {
   leave_doorstep()
   @visit = Visit { door, words: reply(@version, door, @talks.week.promised.has(door)) }
-  start = @version.start
-  _ = @talks.knock(start, door)
+  record(:knock(@version.start, door))
 }
 
 pub fn end_week() {
+  stay_put()
+  record(:end_week)
+}
+
+pub fn undo() {
+  stay_put()
+  @saved.change(it => { _ = it.moves.pop() })
+}
+
+pub fn start_over() {
+  stay_put()
+  @saved.change(it => it.moves.clear())
+}
+
+fn record(move: Move) {
+  @saved.change(it => it.add(Quarrel.usual_week.circle(), move))
+}
+
+// Keeps the wheel where it is, through a change that may free it.
+fn stay_put() {
   leave_doorstep()
-  _ = @talks.end_week()
+  @chosen_notch = @notch
 }
 
 fn leave_doorstep() {

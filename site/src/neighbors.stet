@@ -1,4 +1,5 @@
 // The six neighbors, in the order in which they act each week.
+import json { Json }
 
 pub table Neighbor | title: Str | day: Str {
   agnes            | "Agnes"    | "Monday"
@@ -8,6 +9,8 @@ pub table Neighbor | title: Str | day: Str {
   edie             | "Edie"     | "Friday"
   fitz             | "Fitz"     | "Saturday"
 }
+
+Neighbor is Json
 
 // Who acts this many deeds later, or earlier if it's negative. The week goes round.
 pub fn Neighbor.after(self, deeds: Int) -> Neighbor {

@@ -16,7 +16,6 @@ p { margin: 0; font: 1.02rem/1.25 var(--font-story); }
   background: var(--page-white);
 }
 
-h2 { margin: 0; font-size: 1.15rem; font-style: italic; font-weight: 900; text-transform: uppercase; }
 .advice { flex: 1; }
 .actions { display: flex; flex-wrap: wrap; gap: 8px; margin-top: 4px; }
 .actions .primary { flex: 1; }

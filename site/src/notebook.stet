@@ -1,4 +1,6 @@
 // The mediator's notes: whom this version blames, and what's left to do this week.
+import icons { Icon }
+import widgets/dialog
 import ./captions { names }
 import ./faces { Cameo }
 import ./game
@@ -32,8 +34,38 @@ pub view Notebook() {
       <button class="primary" disabled={not game.is_settled} on.click={game.end_week()}>
         "Let the week pass"
       </button>
+      <button
+        class="icon"
+        aria-label="Undo"
+        data-tip="Undo"
+        disabled={not game.has_begun}
+        on.click={game.undo()}
+      >
+        <Icon name={icons.undo_2}/>
+      </button>
+      <button
+        class="icon"
+        aria-label="Start over"
+        data-tip="Start over"
+        disabled={not game.has_begun}
+        on.click={ask_to_start_over()}
+      >
+        <Icon name={icons.skip_back}/>
+      </button>
     </div>
   </section>
+}
+
+action ask_to_start_over() {
+  skip if running
+
+  if await dialog.confirm(
+    "Start this quarrel over?",
+    detail: "Everyone goes back to their old habits.",
+    accept: "Back to week 1",
+  ) {
+    game.start_over()
+  }
 }
 
 view Advice() {

@@ -72,10 +72,20 @@ pub view Wheel() {
       </g>
       <Marker is_settled={game.is_settled}/>
     </svg>
-    <button class="icon earlier" aria-label="Begin a day earlier" on.click={game.turn_by(-1)}>
+    <button
+      class="icon earlier"
+      aria-label="Begin a day earlier"
+      data-tip="Begin a day earlier"
+      on.click={game.turn_by(-1)}
+    >
       <Icon name={icons.rotate_cw}/>
     </button>
-    <button class="icon later" aria-label="Begin a day later" on.click={game.turn_by(1)}>
+    <button
+      class="icon later"
+      aria-label="Begin a day later"
+      data-tip="Begin a day later"
+      on.click={game.turn_by(1)}
+    >
       <Icon name={icons.rotate_ccw}/>
     </button>
   </div>

@@ -1,0 +1,63 @@
+import json
+import test_tabs { css, open_tab }
+import ./playing { begins_on, habits, play_week }
+
+with test_tabs
+
+test "Undo takes back the week, and then each promise, but not a knock that came to nothing" {
+  tab = open_tab("/")
+  play_week(tab, "Tuesday", ["Boris", "Cleo", "Dev", "Cleo"])
+  tab.click("Begin a day later")
+  tab.click("Undo")
+  expect habits(tab) == "petty, cruel → petty, petty → kind, petty, petty, cruel"
+  tab.click("Undo")
+  tab.click("Undo")
+  expect habits(tab) == "petty, cruel, petty, petty, petty, cruel"
+  expect tab.is_disabled("Undo") and begins_on(tab, "Tuesday")
+}
+
+test "a reload keeps the week's version and its promises" {
+  tab = open_tab("/")
+  playing.turn_to(tab, "Thursday")
+  playing.knock(tab, "Dev")
+  tab.reload()
+  tab.click("Let the week pass")
+  expect begins_on(tab, "Thursday") and habits(tab) == "petty, cruel, petty, kind, petty, cruel"
+}
+
+test "starting over asks first" {
+  tab = open_tab("/")
+  play_week(tab, "Monday", ["Agnes"])
+  tab.click("Start over")
+  tab.click("Cancel")
+  expect tab.is_visible("Week 2")
+  tab.click("Start over")
+  tab.click("Back to week 1")
+  expect tab.is_visible("Week 1") and habits(tab).starts_with("petty")
+}
+
+test "two tabs share one mediation, and can't tell two versions in a week" {
+  (first, second) = (open_tab("/"), open_tab("/"))
+  playing.knock(second, "Dev")
+  playing.turn_to(first, "Thursday")
+  playing.knock(first, "Dev")
+  expect begins_on(second, "Thursday") and second.count(css(".speech")) == 0
+  playing.knock(second, "Agnes")
+  playing.knock(second, "Fitz")
+  expect habits(first) == "petty, cruel, petty, petty → kind, petty, cruel → petty"
+}
+
+test "saved moves that break the rules change nobody" {
+  tab = open_tab("/")
+  forged = Casefile {
+    moves: [:knock(:agnes, :cleo), :knock(:agnes, :agnes), :knock(:dev, :dev), :end_week],
+  }
+
+  tab.store(:local, "casefile", json.encode(forged))
+  tab.reload()
+  expect habits(tab) == "kind, cruel, petty, petty, petty, cruel"
+
+  tab.store(:local, "casefile", "nonsense")
+  tab.reload()
+  expect tab.is_visible("Week 1")
+}
