@@ -1,6 +1,7 @@
 import widgets/dialog
 import widgets/tooltips
 import ./comic { Comic }
+import ./epilogue { Epilogue }
 import ./game
 import ./notebook { Blame, Notebook }
 import ./street { Street }
@@ -13,6 +14,7 @@ view Page() {
     <div class="strip"><Comic version={game.version}/></div>
     <div class="street"><Street/></div>
     <div class="round"><Notebook/></div>
+    if game.is_epilogue_open and game.ending is some(ending) { <Epilogue ending={ending}/> }
     <dialog.ConfirmDialog/>
     <tooltips.Tooltips/>
   </main>

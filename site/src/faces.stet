@@ -47,6 +47,16 @@ pub view Figure(who: Neighbor, mood: Mood) {
   <Face who={who} mood={mood}/>
 }
 
+// An arm from the nearer shoulder to a hand at (x, y).
+pub view Arm(who: Neighbor, x: Int, y: Int) {
+  shoulder = if x < 0 { -12 } else { 12 }
+  sleeve = "M{shoulder} 32Q{x * 3 / 4} 40 {x} {y}"
+
+  <path d={sleeve} fill="none" stroke-width="11"/>
+  <path d={sleeve} fill="none" stroke={color(who)} stroke-width="6.6"/>
+  <circle cx={x} cy={y} r="5.5" fill={skin(who)}/>
+}
+
 pub view Face(who: Neighbor, mood: Mood) {
   <g class="face" data-who={who.name} data-mood={mood.name}>
     <HairBehind who={who}/>

@@ -12,7 +12,9 @@ pub data Visit { door: Neighbor, words: Text }
 live saved = storage.slot("casefile", Casefile {}, on.outside_change: leave_doorstep())
 pub live talks = @saved.value.replay(Quarrel.usual_week.circle())
 pub live has_begun = not @saved.value.moves.is_empty()
+pub live ending = @talks.circle().ending()
 
+pub var is_epilogue_open = false
 pub var visit: Visit? = none
 var chosen_notch = 0
 
@@ -40,7 +42,10 @@ pub fn knock(door: Neighbor) {
 pub fn end_week() {
   stay_put()
   record(:end_week)
+  show_epilogue(@ending is not none)
 }
+
+pub fn show_epilogue(is_open: Bool) { @is_epilogue_open = is_open }
 
 pub fn undo() {
   stay_put()

@@ -2,6 +2,7 @@
 import icons { Icon }
 import widgets/dialog
 import ./captions { names }
+import ./epilogue { Moral, headline }
 import ./faces { Cameo }
 import ./game
 import ./verdict { blamed }
@@ -28,12 +29,22 @@ pub view Blame() {
 
 pub view Notebook() {
   <section class="notebook" aria-label="This week">
-    <h2>"Week {game.talks.past.size + 1}"</h2>
+    <h2>
+      if game.ending is some(ending) {
+        {headline(ending)}
+      } else {
+        "Week {game.talks.past.size + 1}"
+      }
+    </h2>
     <p class="advice"><Advice/></p>
     <div class="actions">
-      <button class="primary" disabled={not game.is_settled} on.click={game.end_week()}>
-        "Let the week pass"
-      </button>
+      if game.ending is none {
+        <button class="primary" disabled={not game.is_settled} on.click={game.end_week()}>
+          "Let the week pass"
+        </button>
+      } else {
+        <button class="primary" on.click={game.show_epilogue(true)}>"Read the last page"</button>
+      }
       <button
         class="icon"
         aria-label="Undo"
@@ -69,7 +80,14 @@ action ask_to_start_over() {
 }
 
 view Advice() {
-  if game.is_settled {
+  if game.ending is some(ending) {
+    <Moral ending={ending}/>
+  } else if game.talks.week.outcome().ending() is some(:broken(holdout)) {
+    <b>"That leaves only {holdout.title}."</b>
+    " If the week passes now, there’ll be nobody to share the blame, and the circle will break."
+  } else if game.talks.week.outcome().ending() is some(:kind) {
+    <b>"That’s everyone!"</b> " Let the week pass, and see what they do."
+  } else if game.is_settled {
     <b>{names(game.talks.week.promised)}</b>
     " will soften. Take this version to other doors, or let the week pass."
   } else {

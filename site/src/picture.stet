@@ -1,7 +1,7 @@
 // The picture in a panel. The telling decides the backdrop and how the doer looks. What's done, and
 // how it lands, depend on the deed alone.
 import ./circle { Conduct }
-import ./faces { Emblem, Face, Figure, Mood, color, mood_for, skin }
+import ./faces { Arm, Emblem, Face, Figure, Mood, mood_for }
 import ./neighbors { Neighbor }
 import ./props { Props }
 import ./telling { Reading, Scene }
@@ -33,16 +33,6 @@ table reaction(conduct: Conduct) -> Mood {
   :cruel => :shocked
   :petty => :peeved
   :kind  => :happy
-}
-
-// An arm from the nearer shoulder to a hand at (x, y).
-view Arm(who: Neighbor, x: Int, y: Int) {
-  shoulder = if x < 0 { -12 } else { 12 }
-  sleeve = "M{shoulder} 32Q{x * 3 / 4} 40 {x} {y}"
-
-  <path d={sleeve} fill="none" stroke-width="11"/>
-  <path d={sleeve} fill="none" stroke={color(who)} stroke-width="6.6"/>
-  <circle cx={x} cy={y} r="5.5" fill={skin(who)}/>
 }
 
 view Backdrop(reading: Reading) {

@@ -22,3 +22,9 @@ pub fn play_week(tab: BrowserTab, day: Str, doors: [Str]) {
 }
 
 pub fn habits(tab: BrowserTab) -> Text { tab.texts(css(".habit")).join(", ").replace("is ", "") }
+
+// Leaves Dev and Fitz petty in the first quarrel, and everyone else kind.
+pub fn play_two_weeks(tab: BrowserTab) {
+  play_week(tab, "Monday", ["Agnes", "Boris", "Edie"])
+  play_week(tab, "Saturday", ["Fitz", "Boris", "Cleo"])
+}

@@ -26,6 +26,14 @@ pub fn hear(version: Telling, listener: Neighbor) -> Verdict {
   if has_company { :softens } else { :rejects }
 }
 
+// The page declares an ending only when there's nothing left to do, and nobody is taking revenge.
+pub proof fn endings_are_final(version: Telling, who: Neighbor) {
+  claim if version.circle.ending() is not none { hear(version, who) != :softens }
+  claim if version.circle.ending() is not none { version.scene(who).reading() != :revenge }
+  claim if version.circle.ending() == some(:kind) { version.scene(who).reading() == :kindness }
+  claim if version.circle.ending() == some(:broken(who)) { hear(version, who) == :rejects }
+}
+
 pub spec fn looks_unprovoked(version: Telling, doer: Neighbor) -> Bool {
   version.circle.deed(doer).conduct != :kind
     and not was_harmed_before(version, doer, version.place(doer))

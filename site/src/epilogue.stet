@@ -1,0 +1,77 @@
+// The comic's last page, which says how the quarrel ended and what the mediator told everyone.
+import widgets/dialog
+import ./captions { names }
+import ./circle { Ending }
+import ./faces { Arm, Cameo, Emblem, Figure }
+import ./game
+import ./mediation { Week }
+import ./neighbors { Neighbor }
+
+pub table headline(ending: Ending) -> Str {
+  :kind      => "The circle turns kind"
+  :broken(_) => "The circle breaks"
+}
+
+pub view Epilogue(ending: Ending) {
+  <dialog.AlertDialog
+    class="epilogue"
+    aria-label={headline(ending)}
+    on.close={game.show_epilogue(false)}
+  >
+    <div class="stack">
+      <h2>{headline(ending)}</h2>
+      <GroupPortrait ending={ending}/>
+      <p class="moral"><Moral ending={ending}/></p>
+      <h3>"So who started it?"</h3>
+      <ol>
+        for index, week in game.talks.past key index { <Recap number={index + 1} week={week}/> }
+      </ol>
+      <div class="row">
+        <button on.click={game.show_epilogue(false)}>"See the street"</button>
+        <button on.click={game.start_over()}>"Try it again"</button>
+      </div>
+    </div>
+  </dialog.AlertDialog>
+}
+
+pub view Moral(ending: Ending) {
+  match ending {
+    :kind => "Six neighbors still do six things to one another every week. Begin wherever you like: there’s nobody left to blame."
+    :broken(
+      holdout
+    ) => "The harm no longer comes round. But {holdout.title} is still at it, and with nobody to share the blame, won’t hear any version at all."
+  }
+}
+
+view GroupPortrait(ending: Ending) {
+  <svg
+    class="inked portrait"
+    class.reads-kindness={ending == :kind}
+    class.reads-patience={ending != :kind}
+    viewBox="0 0 500 156"
+    aria-hidden="true"
+  >
+    <path class="ground" d="M-5 132h510v30H-5z"/>
+    for who in Neighbor.all {
+      is_holdout = ending == :broken(who)
+      <g transform="translate({48 + Int(who) * 80} 68)">
+        reach = if is_holdout { 22 } else { 39 }
+        <Arm who={who} x={-reach} y={48}/>
+        <Arm who={who} x={reach} y={48}/>
+        <Figure who={who} mood={if is_holdout { :peeved } else { :happy }}/>
+        <Emblem reading={if is_holdout { :attack } else { :kindness }}/>
+      </g>
+    }
+  </svg>
+}
+
+view Recap(number: Int, week: Week) {
+  <li>
+    <Cameo who={week.version.start} mood={:sheepish}/>
+    <span>
+      "In week {number} you said "
+      <b>{week.version.start.title}</b>
+      " did. {names(week.promised)} softened."
+    </span>
+  </li>
+}

@@ -1,0 +1,39 @@
+import test_tabs { css, open_tab }
+import ./playing { knock, play_two_weeks, play_week }
+
+with test_tabs
+
+test "the circle turns kind, and the last page lists the versions that were told" {
+  tab = open_tab("/")
+  play_two_weeks(tab)
+  play_week(tab, "Thursday", ["Dev", "Fitz"])
+  expect tab.texts(css(".epilogue h2")) == ["The circle turns kind"]
+  expect tab.texts(css(".epilogue li")) == [
+    "In week 1 you said Agnes did. Agnes, Boris and Edie softened.",
+    "In week 2 you said Fitz did. Fitz, Boris and Cleo softened.",
+    "In week 3 you said Dev did. Dev and Fitz softened.",
+  ]
+  tab.click("See the street")
+  expect tab.count(css(".stamp", text: "Kindness")) == 6
+  expect tab.texts(css(".blame p")) == ["This version blames nobody."]
+
+  tab.click("Read the last page")
+  tab.click("Try it again")
+  expect tab.is_visible("Week 1") and tab.count(css(".epilogue")) == 0
+}
+
+test "leaving one neighbor behind breaks the circle, after a warning, and can be undone" {
+  tab = open_tab("/")
+  play_two_weeks(tab)
+  knock(tab, "Dev")
+  expect tab.has_text(css(".advice"), "That leaves only Fitz.")
+  tab.click("Let the week pass")
+  expect tab.texts(css(".epilogue h2")) == ["The circle breaks"]
+  expect tab.has_text(css(".moral"), "Fitz is still at it")
+
+  tab.press("escape")
+  expect tab.has_text(css(".comic"), "even after Fitz’s goose, Edie painted Boris as royalty.")
+  tab.click("Undo")
+  knock(tab, "Fitz")
+  expect tab.has_text(css(".advice"), "That’s everyone!")
+}
