@@ -32,7 +32,7 @@ button:not(.plain, [role="tab"]) {
   color: var(--ink);
   font-weight: 700;
 
-  &.primary:enabled { background: var(--yellow); }
+  &.primary:enabled, &[aria-pressed="true"] { background: var(--yellow); }
   &:enabled:hover { filter: brightness(0.96); }
   &:enabled:active { translate: 2px 2px; box-shadow: none; }
   &:disabled { box-shadow: none; opacity: 0.45; }

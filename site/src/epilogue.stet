@@ -46,8 +46,8 @@ pub view Moral(ending: Ending) {
 view GroupPortrait(ending: Ending) {
   <svg
     class="inked portrait"
-    class.reads-kindness={ending == :kind}
-    class.reads-patience={ending != :kind}
+    class.reads-kindness={ending is :kind}
+    class.reads-patience={ending is not :kind}
     viewBox="0 0 500 156"
     aria-hidden="true"
   >

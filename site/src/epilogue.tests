@@ -30,6 +30,7 @@ test "leaving one neighbor behind breaks the circle, after a warning, and can be
   tab.click("Let the week pass")
   expect tab.texts(css(".epilogue h2")) == ["The circle breaks"]
   expect tab.has_text(css(".moral"), "Fitz is still at it")
+  expect tab.attribute(css(".portrait [data-mood=peeved]"), "data-who") == "fitz"
 
   tab.press("escape")
   expect tab.has_text(css(".comic"), "even after Fitz’s goose, Edie painted Boris as royalty.")

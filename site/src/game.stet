@@ -15,6 +15,7 @@ pub live has_begun = not @saved.value.moves.is_empty()
 pub live ending = @talks.circle().ending()
 
 pub var is_epilogue_open = false
+pub var wants_hint = false
 pub var visit: Visit? = none
 var chosen_notch = 0
 
@@ -42,10 +43,13 @@ pub fn knock(door: Neighbor) {
 pub fn end_week() {
   stay_put()
   record(:end_week)
+  @wants_hint = false
   show_epilogue(@ending is not none)
 }
 
 pub fn show_epilogue(is_open: Bool) { @is_epilogue_open = is_open }
+
+pub fn toggle_hint() { @wants_hint = not @wants_hint }
 
 pub fn undo() {
   stay_put()

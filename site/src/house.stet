@@ -7,7 +7,7 @@ import ./verdict { Verdict }
 // Its owner watches from the window until there's a knock, and goes back there after slamming the
 // door.
 pub view House(who: Neighbor, conduct: Conduct, answer: Verdict?) {
-  is_open = answer is not none and answer != some(:rejects)
+  is_open = answer is not none and answer is not some(:rejects)
   mood = expression(answer, conduct)
 
   <svg class="inked house" viewBox="0 0 160 108" aria-hidden="true">
@@ -41,7 +41,7 @@ pub view House(who: Neighbor, conduct: Conduct, answer: Verdict?) {
         <circle cx={x} cy="87" r="4.5" fill="#f2587a" stroke-width="1.5"/>
       }
     }
-    if answer == some(:rejects) { <Noise word="SLAM!" x={116} y={58} size={24}/> }
+    if answer is some(:rejects) { <Noise word="SLAM!" x={116} y={58} size={24}/> }
   </svg>
 }
 

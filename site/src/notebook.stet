@@ -5,6 +5,7 @@ import ./captions { names }
 import ./epilogue { Moral, headline }
 import ./faces { Cameo }
 import ./game
+import ./hint { hint }
 import ./verdict { blamed }
 
 pub view Blame() {
@@ -47,6 +48,16 @@ pub view Notebook() {
       }
       <button
         class="icon"
+        aria-label="Hint"
+        data-tip="Hint"
+        aria-pressed={game.wants_hint}
+        disabled={game.ending is not none}
+        on.click={game.toggle_hint()}
+      >
+        <Icon name={icons.lightbulb}/>
+      </button>
+      <button
+        class="icon"
         aria-label="Undo"
         data-tip="Undo"
         disabled={not game.has_begun}
@@ -82,6 +93,8 @@ action ask_to_start_over() {
 view Advice() {
   if game.ending is some(ending) {
     <Moral ending={ending}/>
+  } else if game.wants_hint {
+    <b>"Hint: "</b> {hint(game.talks)}
   } else if game.talks.week.outcome().ending() is some(:broken(holdout)) {
     <b>"That leaves only {holdout.title}."</b>
     " If the week passes now, there’ll be nobody to share the blame, and the circle will break."

@@ -1,0 +1,29 @@
+import test_tabs { css, open_tab }
+import ./playing { knock, play_two_weeks, play_week }
+
+with test_tabs
+
+test "the hint keeps up with the week's knocks" {
+  tab = open_tab("/")
+  play_two_weeks(tab)
+  tab.click("Hint")
+  expect tab.texts(css(".advice"))
+    == ["Hint: Begin with Dev, and call on Dev and Fitz. You can be done in week 3."]
+  knock(tab, "Dev")
+  expect tab.texts(css(".advice")) == ["Hint: Call on Fitz. You can be done in week 3."]
+  knock(tab, "Fitz")
+  expect tab.has_text(css(".advice"), "Hint: Let the week pass.")
+}
+
+test "the hint says to undo a knock that would strand someone, and goes when the week passes" {
+  tab = open_tab("/")
+  play_week(tab, "Monday", ["Agnes", "Boris", "Edie"])
+  tab.click("Hint")
+  play_week(tab, "Monday", ["Boris", "Cleo"])
+  expect not tab.has_text(css(".advice"), "Hint:")
+  knock(tab, "Dev")
+  tab.click("Hint")
+  expect tab.has_text(css(".advice"), "Hint: Undo a knock.")
+  tab.click("Undo")
+  expect tab.has_text(css(".advice"), "call on Fitz. You can be done in week 4.")
+}

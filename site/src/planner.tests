@@ -1,0 +1,34 @@
+import ./circle { Conduct }
+import ./quarrels { Quarrel }
+
+test "each quarrel is one circle of harm, which passes through all six" {
+  circle = Quarrel.all[each(0..Quarrel.all.size)].circle()
+  var met = Set<Neighbor>(), who = Neighbor.agnes
+  for _ in 0..6 {
+    who = circle.deed(who).target
+    met.add(who)
+  }
+
+  expect met.size == 6 and circle.quarrelers().size == 6
+}
+
+test "each quarrel's par is the fewest weeks that it can take" {
+  for quarrel in Quarrel.all {
+    var planner = Planner()
+    expect planner.weeks_needed(quarrel.circle()) == quarrel.par
+  }
+}
+
+test "a circle that hasn't broken can always be turned kind" {
+  set_time_limit(120s)
+  for quarrel in Quarrel.all {
+    var planner = Planner(), circle = quarrel.circle()
+    for number in 0..729 {
+      for seat in 0..6 {
+        circle.conducts[seat] = Conduct.all[number / 3.pow(seat) % 3]
+      }
+
+      expect (planner.weeks_needed(circle) == hopeless) == (circle.quarrelers().size == 1)
+    }
+  }
+}
