@@ -1,10 +1,4 @@
 main {
-  display: grid;
-  grid-template:
-    "header header"
-    "desk strip"
-    "round street" / minmax(280px, 29%) minmax(0, 1fr);
-  gap: 10px 22px;
   max-width: 1400px;
   margin: 0 auto;
   padding: 10px clamp(10px, 2vw, 28px) 24px;
@@ -12,7 +6,16 @@ main {
   color: var(--ink);
 }
 
-header { grid-area: header; display: flex; flex-wrap: wrap; align-items: center; gap: 8px 12px; }
+.spread {
+  display: grid;
+  grid-template:
+    "desk strip"
+    "round street" / minmax(280px, 29%) minmax(0, 1fr);
+  gap: 10px 22px;
+}
+
+main :global([role="tabpanel"]) { margin: 12px 0 0; padding: 0; }
+header { display: flex; flex-wrap: wrap; align-items: center; gap: 8px 12px; }
 .desk { grid-area: desk; }
 .strip { grid-area: strip; }
 .street { grid-area: street; }
@@ -32,6 +35,6 @@ h1 {
 }
 
 @media (width < 1020px) {
-  main { grid-template: "header" "desk" "strip" "street" "round" / minmax(0, 1fr); }
+  .spread { grid-template: "desk" "strip" "street" "round" / minmax(0, 1fr); }
   .desk { justify-self: center; width: min(88%, 380px); }
 }

@@ -26,9 +26,17 @@ pub view Epilogue(ending: Ending) {
       <ol>
         for index, week in game.talks.past key index { <Recap number={index + 1} week={week}/> }
       </ol>
+      if ending is :kind {
+        <Score weeks={game.talks.past.size} par={game.quarrel.par}/>
+      }
       <div class="row">
         <button on.click={game.show_epilogue(false)}>"See the street"</button>
         <button on.click={game.start_over()}>"Try it again"</button>
+        if game.quarrel.next() is some(next) {
+          <button class="primary end" on.click={game.open_quarrel(next)}>
+            "Next: {next.title}"
+          </button>
+        }
       </div>
     </div>
   </dialog.AlertDialog>
@@ -41,6 +49,13 @@ pub view Moral(ending: Ending) {
       holdout
     ) => "The harm no longer comes round. But {holdout.title} is still at it, and with nobody to share the blame, won’t hear any version at all."
   }
+}
+
+view Score(weeks: Int, par: Int) {
+  <p class="score">
+    <b>"It took you {weeks} weeks."</b>
+    if weeks == par { " Nobody could have done it faster." } else { " It can be done in {par}." }
+  </p>
 }
 
 view GroupPortrait(ending: Ending) {

@@ -1,6 +1,6 @@
 // The page's state.
 import storage
-import ./casefile { Casefile, Move }
+import ./casefile { Move, Progress }
 import ./dial { nearest_notch, start_at }
 import ./neighbors { Neighbor }
 import ./quarrels { Quarrel }
@@ -9,9 +9,11 @@ import ./telling { Telling }
 
 pub data Visit { door: Neighbor, words: Text }
 
-live saved = storage.slot("casefile", Casefile {}, on.outside_change: leave_doorstep())
-pub live talks = @saved.value.replay(Quarrel.usual_week.circle())
-pub live has_begun = not @saved.value.moves.is_empty()
+live saved = storage.slot("progress", Progress {}, on.outside_change: leave_doorstep())
+pub live quarrel = @saved.value.quarrel
+live casefile = @saved.value.casefile(@quarrel)
+pub live talks = @casefile.replay(@quarrel.circle())
+pub live has_begun = not @casefile.moves.is_empty()
 pub live ending = @talks.circle().ending()
 
 pub var is_epilogue_open = false
@@ -25,6 +27,15 @@ pub var is_caught_out = false
 pub live is_settled = @talks.settled_start() is not none
 pub live notch = nearest_notch(@chosen_notch, @talks.settled_start() else start_at(@chosen_notch))
 pub live version = Telling { circle: @talks.circle(), start: start_at(@notch) }
+
+pub fn best_weeks(of: Quarrel) -> Int? { @saved.value.casefile(of).best_weeks }
+
+pub fn open_quarrel(chosen: Quarrel) {
+  stay_put()
+  @wants_hint = false
+  show_epilogue(false)
+  @saved.change(it => it.quarrel = chosen)
+}
 
 pub fn turn_to(wanted: Int) {
   if wanted == @notch { return }
@@ -53,17 +64,15 @@ pub fn toggle_hint() { @wants_hint = not @wants_hint }
 
 pub fn undo() {
   stay_put()
-  @saved.change(it => { _ = it.moves.pop() })
+  @saved.change(it => it.undo())
 }
 
 pub fn start_over() {
   stay_put()
-  @saved.change(it => it.moves.clear())
+  @saved.change(it => it.start_over())
 }
 
-fn record(move: Move) {
-  @saved.change(it => it.add(Quarrel.usual_week.circle(), move))
-}
+fn record(move: Move) { @saved.change(it => it.add(move)) }
 
 // Keeps the wheel where it is, through a change that may free it.
 fn stay_put() {

@@ -1,5 +1,6 @@
 import json
 import test_tabs { css, open_tab }
+import ./casefile { Casefile }
 import ./playing { begins_on, habits, play_week }
 
 with test_tabs
@@ -53,11 +54,13 @@ test "saved moves that break the rules change nobody" {
     moves: [:knock(:agnes, :cleo), :knock(:agnes, :agnes), :knock(:dev, :dev), :end_week],
   }
 
-  tab.store(:local, "casefile", json.encode(forged))
+  var progress = Progress {}
+  progress.casefiles["usual_week"] = forged
+  tab.store(:local, "progress", json.encode(progress))
   tab.reload()
   expect habits(tab) == "kind, cruel, petty, petty, petty, cruel"
 
-  tab.store(:local, "casefile", "nonsense")
+  tab.store(:local, "progress", "nonsense")
   tab.reload()
   expect tab.is_visible("Week 1")
 }

@@ -30,13 +30,18 @@ pub view Blame() {
 
 pub view Notebook() {
   <section class="notebook" aria-label="This week">
-    <h2>
-      if game.ending is some(ending) {
-        {headline(ending)}
-      } else {
-        "Week {game.talks.past.size + 1}"
+    <header>
+      <h2>
+        if game.ending is some(ending) {
+          {headline(ending)}
+        } else {
+          "Week {game.talks.past.size + 1}"
+        }
+      </h2>
+      if game.ending is none {
+        <small>"Can all six be kind in {game.quarrel.par} weeks?"</small>
       }
-    </h2>
+    </header>
     <p class="advice"><Advice/></p>
     <div class="actions">
       if game.ending is none {

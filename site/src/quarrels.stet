@@ -1,4 +1,5 @@
 // Each issue of the comic tangles the same six neighbors in a different way.
+import json { Json }
 import ./circle { Circle }
 
 // Par is the fewest weeks in which the circle can be turned kind.
@@ -8,6 +9,10 @@ pub table Quarrel | title: Str        | par: Int {
   bad_blood       | "Bad Blood"       | 3
   long_grudge     | "The Long Grudge" | 4
 }
+
+Quarrel is Json
+
+pub fn Quarrel.next(self) -> Quarrel? { Quarrel.all.get(Int(self) + 1) }
 
 pub fn Quarrel.circle(self) -> Circle {
   match self {

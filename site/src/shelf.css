@@ -1,0 +1,26 @@
+.shelf { display: flex; gap: 4px; max-width: 100%; margin: 0; border: 0; box-shadow: none; }
+
+.shelf :global([role="tab"]) {
+  margin: 0;
+  padding: 5px 12px;
+  border: 0;
+  border-radius: 8px;
+  box-shadow: none;
+  color: var(--ink);
+  font-weight: 700;
+}
+
+.shelf :global([role="tab"][aria-selected="true"]) { background: var(--ink); color: var(--page-white); }
+
+.medal { display: inline-flex; }
+.medal :global(svg) { fill: #f2587a; }
+.perfect :global(svg) { fill: var(--yellow); }
+
+@media (width < 1020px) {
+  .shelf { order: 1; width: 100%; }
+}
+
+@media (width < 720px) {
+  .shelf { display: grid; grid-template-columns: 1fr 1fr; }
+  .shelf :global([role="tab"]) { min-height: 2rem; padding-inline: 4px; font-size: 0.82rem; }
+}

@@ -1,0 +1,31 @@
+// The row of quarrels, each marked with the best that's been done with it.
+import icons { Icon }
+import widgets/tabs
+import ./game
+import ./quarrels { Quarrel }
+
+pub view Shelf() {
+  <tabs.Tabs
+    id="quarrels"
+    class="shelf"
+    aria-label="Quarrels"
+    items={Quarrel.all}
+    selected={game.quarrel}
+    on.select={game.open_quarrel(value)}
+  >
+    view label(quarrel) {
+      "{Int(quarrel) + 1}. {quarrel.title}"
+      if game.best_weeks(quarrel) is some(weeks) {
+        <Medal weeks={weeks} is_par={weeks == quarrel.par}/>
+      }
+    }
+  </tabs.Tabs>
+}
+
+view Medal(weeks: Int, is_par: Bool) {
+  live title = if is_par { "Kind in a perfect {weeks} weeks" } else { "Kind in {weeks} weeks" }
+
+  <span class="medal" class.perfect={is_par} role="img" aria-label={@title} data-tip={@title}>
+    <Icon name={if is_par { icons.star } else { icons.heart }}/>
+  </span>
+}

@@ -1,0 +1,70 @@
+import test_tabs { BrowserTab, css, open_tab }
+import ./neighbors { Neighbor }
+import ./playing { habits, knock, play_two_weeks, play_week }
+
+with test_tabs
+
+test "each quarrel keeps its own half-finished week" {
+  tab = open_tab("/")
+  knock(tab, "Agnes")
+  tab.click("3. Bad Blood")
+  expect habits(tab) == "cruel, cruel, cruel, petty, petty, petty" and tab.is_disabled("Undo")
+  tab.click("1. The Usual Week")
+  expect habits(tab) == "petty → kind, cruel, petty, petty, petty, cruel"
+}
+
+fn take_four_weeks(tab: BrowserTab) {
+  play_week(tab, "Monday", ["Agnes"])
+  play_two_weeks(tab)
+  play_week(tab, "Saturday", ["Dev", "Fitz"])
+}
+
+test "a medal shows the best result so far" {
+  tab = open_tab("/")
+  take_four_weeks(tab)
+  expect tab.texts(css(".score")) == ["It took you 4 weeks. It can be done in 3."]
+  tab.click("Try it again")
+  expect tab.attribute(css(".medal"), "aria-label") == "Kind in 4 weeks"
+
+  play_two_weeks(tab)
+  play_week(tab, "Saturday", ["Dev", "Fitz"])
+  tab.click("Try it again")
+  take_four_weeks(tab)
+  tab.reload()
+  expect tab.attribute(css(".medal"), "aria-label") == "Kind in a perfect 3 weeks"
+}
+
+test "a broken circle earns no medal" {
+  tab = open_tab("/")
+  play_two_weeks(tab)
+  play_week(tab, "Saturday", ["Dev"])
+  tab.click("Next: Short Fuses")
+  expect tab.count(css(".medal")) == 0 and tab.is_visible("Can all six be kind in 2 weeks?")
+}
+
+fn follow_hint(tab: BrowserTab) {
+  tab.click("Hint")
+  advice = tab.texts(css(".advice"))[0]
+  (opening, some(calls)) = advice.cut_text("call on") else panic("the hint names no doors")
+  start = Neighbor.all.first_where(who => opening.contains(who.title))
+    else panic("the hint names no beginning")
+  play_week(tab, start.day, Neighbor.all.map(who => who.title).filter(name => calls.contains(name)))
+}
+
+test "following the hints turns every quarrel kind in the fewest weeks" {
+  set_time_limit(120s)
+  tab = open_tab("/")
+  for (weeks, way_on) in [
+    (3, "Next: Short Fuses"),
+    (2, "Next: Bad Blood"),
+    (3, "Next: The Long Grudge"),
+    (4, "See the street"),
+  ] {
+    for _ in 0..weeks { follow_hint(tab) }
+    expect tab.texts(css(".score"))
+      == ["It took you {weeks} weeks. Nobody could have done it faster."]
+    tab.click(way_on)
+  }
+
+  expect tab.count(css(".medal.perfect")) == 4
+}
