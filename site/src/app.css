@@ -17,6 +17,7 @@ main {
 main :global([role="tabpanel"]) { margin: 12px 0 0; padding: 0; }
 header { display: flex; flex-wrap: wrap; align-items: center; gap: 8px 12px; }
 .desk { grid-area: desk; }
+.premise { margin: 0 0 10px; font: 1.02rem/1.25 var(--font-story); text-align: center; }
 .strip { grid-area: strip; }
 .street { grid-area: street; }
 .round { grid-area: round; }

@@ -1,29 +1,47 @@
 import widgets/dialog
+import widgets/shortcuts
 import widgets/tabs
 import widgets/tooltips
 import ./comic { Comic }
+import ./commands
 import ./epilogue { Epilogue }
 import ./game
+import ./help { Help }
 import ./notebook { Blame, Notebook }
 import ./shelf { Shelf }
 import ./street { Street }
 import ./wheel { Wheel }
 
 view Page() {
-  <main class="light">
+  var keys = shortcuts.Listener()
+  var is_help_open = false
+
+  <main
+    class="light"
+    on.keydown={if @keys.press(event, commands.all) is some(chosen) { commands.run(chosen) }}
+  >
     <header>
       <h1>"Who Started It"</h1>
       <Shelf/>
+      <button on.click={@is_help_open = true}>"How to play"</button>
     </header>
     <tabs.Panel id="quarrels">
       <div class="spread">
-        <div class="desk"><Wheel/><Blame/></div>
+        <div class="desk">
+          <p class="premise">
+            "Six neighbors, and the same six deeds every week for years. You’re the mediator. "
+            <b>"Where does it begin?"</b>
+          </p>
+          <Wheel/>
+          <Blame/>
+        </div>
         <div class="strip"><Comic version={game.version}/></div>
         <div class="street"><Street/></div>
         <div class="round"><Notebook/></div>
       </div>
     </tabs.Panel>
     if game.is_epilogue_open and game.ending is some(ending) { <Epilogue ending={ending}/> }
+    if @is_help_open { <Help on.close={@is_help_open = false}/> }
     <dialog.ConfirmDialog/>
     <tooltips.Tooltips/>
   </main>

@@ -84,7 +84,7 @@ pub table remark(doer: Neighbor, reading: Reading) -> Str {
   :cleo  | :kindness => "The oven was on anyway."
   :dev   | :attack   => "Must be the wind."
   :dev   | :revenge  => "I’ve been pushed too far!"
-  :dev   | :patience => "It does have a turbo, you know."
+  :dev   | :patience => "I could have used turbo."
   :dev   | :kindness => "I was passing, that’s all."
   :edie  | :attack   => "I paint what I see."
   :edie  | :revenge  => "Art comes from pain!"

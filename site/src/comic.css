@@ -92,6 +92,10 @@ q::before {
   .panel:nth-child(n + 4) { --row: 1; }
 }
 
+@media (width >= 1340px) {
+  .caption { min-height: calc(2lh + 12px); }
+}
+
 @media (width < 720px) {
   .comic { --gutter: 8px; grid-template: repeat(3, 1fr) / repeat(2, minmax(0, 1fr)); }
   .panel:nth-child(2n) { --column: 1; }

@@ -1,0 +1,24 @@
+import test_tabs { css, open_tab }
+import ./playing { begins_on, habits }
+
+with test_tabs
+
+test "a week can be played from the keyboard" {
+  tab = open_tab("/")
+  for key in ["right", "right", "left", "b", "c", "u", "w"] { tab.press(key) }
+  expect begins_on(tab, "Tuesday") and habits(tab) == "petty, petty, petty, petty, petty, cruel"
+}
+
+test "an arrow key among the quarrels doesn't turn the wheel too" {
+  tab = open_tab("/")
+  tab.press_in("1. The Usual Week", "right")
+  expect tab.is_visible("Can all six be kind in 2 weeks?") and begins_on(tab, "Monday")
+}
+
+test "the keys do nothing while the help is open" {
+  tab = open_tab("/")
+  tab.click("How to play")
+  tab.press("a")
+  tab.click("Got it")
+  expect tab.is_disabled("Undo") and tab.count(css(".help")) == 0
+}
