@@ -16,8 +16,9 @@ main {
 
 main :global([role="tabpanel"]) { margin: 12px 0 0; padding: 0; }
 header { display: flex; flex-wrap: wrap; align-items: center; gap: 8px 12px; }
-.desk { grid-area: desk; }
+.desk { grid-area: desk; display: flex; flex-direction: column; justify-content: space-between; }
 .premise { margin: 0 0 10px; font: 1.02rem/1.25 var(--font-story); text-align: center; }
+.premise b { white-space: nowrap; }
 .strip { grid-area: strip; }
 .street { grid-area: street; }
 .round { grid-area: round; }
@@ -36,6 +37,6 @@ h1 {
 }
 
 @media (width < 1020px) {
-  .spread { grid-template: "desk" "strip" "street" "round" / minmax(0, 1fr); }
-  .desk { justify-self: center; width: min(88%, 380px); }
+  .spread { display: flex; flex-direction: column; }
+  .desk { display: contents; }
 }

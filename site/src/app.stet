@@ -2,12 +2,13 @@ import widgets/dialog
 import widgets/shortcuts
 import widgets/tabs
 import widgets/tooltips
+import ./blame { Blame }
 import ./comic { Comic }
 import ./commands
 import ./epilogue { Epilogue }
 import ./game
 import ./help { Help }
-import ./notebook { Blame, Notebook }
+import ./notebook { Notebook }
 import ./shelf { Shelf }
 import ./street { Street }
 import ./wheel { Wheel }

@@ -1,4 +1,4 @@
-import test_tabs { css, open_tab }
+import test_tabs { css, open_tab, wait }
 import ./playing { begins_on, habits }
 
 with test_tabs
@@ -21,4 +21,14 @@ test "the keys do nothing while the help is open" {
   tab.press("a")
   tab.click("Got it")
   expect tab.is_disabled("Undo") and tab.count(css(".help")) == 0
+}
+
+test "the page fits a phone, a tablet and a laptop" {
+  tab = open_tab("/")
+  tab.press("b")
+  for width in [340, 760, 1030, 1366] {
+    tab.resize(width, 768)
+    wait(1s)
+    expect not tab.overflows_horizontally(css("html"))
+  }
 }

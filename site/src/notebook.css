@@ -1,10 +1,5 @@
 p { margin: 0; font: 1.02rem/1.25 var(--font-story); }
 
-.blame { display: grid; align-content: center; min-height: 6rem; text-align: center; }
-.caught { padding: 8px; border: 2px solid var(--ink); background: var(--yellow); }
-.lineup { display: flex; justify-content: center; }
-.lineup :global(.cameo) { width: 48px; height: 50px; animation: stamp 0.3s; }
-
 .notebook {
   display: flex;
   flex-direction: column;

@@ -1,32 +1,10 @@
-// The mediator's notes: whom this version blames, and what's left to do this week.
+// The mediator's notes on what's left to do this week.
 import icons { Icon }
 import widgets/dialog
 import ./captions { names }
 import ./epilogue { Moral, headline }
-import ./faces { Cameo }
 import ./game
 import ./hint { hint }
-import ./verdict { blamed }
-
-pub view Blame() {
-  live culprits = blamed(game.version)
-
-  <div class="blame" aria-live="polite">
-    if game.is_caught_out {
-      <p class="caught">
-        <b>"Neighbors compare notes!"</b> " Let the week pass before you change your story."
-      </p>
-    } else {
-      <div class="lineup">
-        for who in @culprits { <Cameo who={who} mood={:wicked}/> }
-      </div>
-      <p>
-        "This version blames " <b>{names(@culprits)}</b>
-        if @culprits.size == 1 { " alone." } else { "." }
-      </p>
-    }
-  </div>
-}
 
 pub view Notebook() {
   <section class="notebook" aria-label="This week">

@@ -1,5 +1,3 @@
-.wheel { position: relative; }
-
 .dial {
   --turn-time: 0.35s;
   display: block;
@@ -14,6 +12,6 @@
 .rotor { transition: rotate var(--turn-time) ease-out; }
 .shadow { fill: var(--ink); }
 
-button { position: absolute; bottom: 10px; }
-.earlier { left: 0; }
-.later { right: 0; }
+@media (width < 1020px) {
+  .dial { align-self: center; width: min(84%, 380px); }
+}

@@ -1,5 +1,4 @@
 // The wheel that chooses where the account begins.
-import icons { Icon }
 import ./dial { angle_of, notch_degrees, to_notches, turn_between }
 import ./game
 import ./wheel_face { Marker, WheelFace }
@@ -54,41 +53,23 @@ pub view Wheel() {
     @grip = none
   }
 
-  <div class="wheel">
-    <svg
-      class="inked dial"
-      class.held={@grip is not none}
-      viewBox="-210 -210 420 420"
-      role="img"
-      aria-label="The circle of six deeds, cut so that it begins with {game.version.start.title}"
-      on.pointerdown={take_hold(event)}
-      on.pointermove={drag(event)}
-      on.pointerup={let_go(event)}
-      on.pointercancel={@grip = none}
-    >
-      <circle class="shadow" cx="4" cy="5" r="190"/>
-      <g class="rotor" style.rotate="{@rotation}deg">
-        <WheelFace version={game.version} rotation={@rotation}/>
-      </g>
-      <Marker is_settled={game.is_settled}/>
-    </svg>
-    <button
-      class="icon earlier"
-      aria-label="Begin a day earlier"
-      data-tip="Begin a day earlier"
-      on.click={game.turn_by(-1)}
-    >
-      <Icon name={icons.rotate_cw}/>
-    </button>
-    <button
-      class="icon later"
-      aria-label="Begin a day later"
-      data-tip="Begin a day later"
-      on.click={game.turn_by(1)}
-    >
-      <Icon name={icons.rotate_ccw}/>
-    </button>
-  </div>
+  <svg
+    class="inked dial"
+    class.held={@grip is not none}
+    viewBox="-210 -210 420 420"
+    role="img"
+    aria-label="The circle of six deeds, cut so that it begins with {game.version.start.title}"
+    on.pointerdown={take_hold(event)}
+    on.pointermove={drag(event)}
+    on.pointerup={let_go(event)}
+    on.pointercancel={@grip = none}
+  >
+    <circle class="shadow" cx="4" cy="5" r="190"/>
+    <g class="rotor" style.rotate="{@rotation}deg">
+      <WheelFace version={game.version} rotation={@rotation}/>
+    </g>
+    <Marker is_settled={game.is_settled}/>
+  </svg>
 }
 
 fn pointer_angle(pointer: PointerEvent) -> F64 {

@@ -1,0 +1,19 @@
+.blame {
+  display: grid;
+  grid-template-columns: auto 1fr auto;
+  align-items: center;
+  gap: 6px;
+  min-height: 3.5rem;
+  padding: 4px 8px 4px 6px;
+  border: var(--outline);
+  border-radius: 4px;
+  background: var(--page-white);
+}
+
+.caught { background: var(--yellow); }
+p { margin: 0; font: 0.98rem/1.15 var(--font-story); text-align: center; text-wrap: balance; }
+
+/* In one column the wheel scrolls out of sight, so its buttons stay with the comic and the doors. */
+@media (width < 1020px) {
+  .blame { position: sticky; top: 0; z-index: 1; }
+}

@@ -1,0 +1,36 @@
+// Whom this version blames, between the buttons that turn the wheel by a notch.
+import icons { Icon }
+import ./captions { names }
+import ./game
+import ./verdict { blamed }
+
+pub view Blame() {
+  live culprits = blamed(game.version)
+
+  <div class="blame" class.caught={game.is_caught_out}>
+    <button
+      class="icon"
+      aria-label="Begin a day earlier"
+      data-tip="Begin a day earlier"
+      on.click={game.turn_by(-1)}
+    >
+      <Icon name={icons.arrow_left}/>
+    </button>
+    <p aria-live="polite">
+      if game.is_caught_out {
+        <b>"Neighbors compare notes!"</b> " Let the week pass before you change your story."
+      } else {
+        "This version blames " <b>{names(@culprits)}</b>
+        if @culprits.size == 1 { " alone." } else { "." }
+      }
+    </p>
+    <button
+      class="icon"
+      aria-label="Begin a day later"
+      data-tip="Begin a day later"
+      on.click={game.turn_by(1)}
+    >
+      <Icon name={icons.arrow_right}/>
+    </button>
+  </div>
+}
