@@ -24,7 +24,7 @@ fn slant(scene: Scene) -> Text {
   } else if scene.reading() == :attack {
     out_of_nowhere(scene.deed.doer)
   } else {
-    "without being asked"
+    unasked(scene.deed.doer)
   }
 }
 
@@ -32,6 +32,12 @@ table out_of_nowhere(doer: Neighbor) -> Str {
   :agnes or :dev  => "for no reason at all"
   :boris or :edie => "out of nowhere"
   :cleo or :fitz  => "quite unprovoked"
+}
+
+table unasked(doer: Neighbor) -> Str {
+  :agnes or :edie => "just to be nice"
+  :boris or :dev  => "without being asked"
+  :cleo or :fitz  => "out of pure goodness"
 }
 
 pub table instrument(doer: Neighbor) -> Str {
