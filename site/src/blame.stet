@@ -2,20 +2,16 @@
 import icons { Icon }
 import ./captions { names }
 import ./game
+import ./icon_button { IconButton }
 import ./verdict { blamed }
 
 pub view Blame() {
   live culprits = blamed(game.version)
 
   <div class="blame" class.caught={game.is_caught_out}>
-    <button
-      class="icon"
-      aria-label="Begin a day earlier"
-      data-tip="Begin a day earlier"
-      on.click={game.turn_by(-1)}
-    >
+    <IconButton label="Begin a day earlier" on.click={game.turn_by(-1)}>
       <Icon name={icons.arrow_left}/>
-    </button>
+    </IconButton>
     <p aria-live="polite">
       if game.is_caught_out {
         <b>"Neighbors compare notes!"</b> " Let the week pass before you change your story."
@@ -24,13 +20,8 @@ pub view Blame() {
         if @culprits.size == 1 { " alone." } else { "." }
       }
     </p>
-    <button
-      class="icon"
-      aria-label="Begin a day later"
-      data-tip="Begin a day later"
-      on.click={game.turn_by(1)}
-    >
+    <IconButton label="Begin a day later" on.click={game.turn_by(1)}>
       <Icon name={icons.arrow_right}/>
-    </button>
+    </IconButton>
   </div>
 }

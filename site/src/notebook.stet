@@ -5,6 +5,7 @@ import ./captions { names }
 import ./epilogue { Moral, headline }
 import ./game
 import ./hint { hint }
+import ./icon_button { IconButton }
 
 pub view Notebook() {
   <section class="notebook" aria-label="This week">
@@ -29,34 +30,20 @@ pub view Notebook() {
       } else {
         <button class="primary" on.click={game.show_epilogue(true)}>"Read the last page"</button>
       }
-      <button
-        class="icon"
-        aria-label="Hint"
-        data-tip="Hint"
+      <IconButton
+        label="Hint"
         aria-pressed={game.wants_hint}
         disabled={game.ending is not none}
         on.click={game.toggle_hint()}
       >
         <Icon name={icons.lightbulb}/>
-      </button>
-      <button
-        class="icon"
-        aria-label="Undo"
-        data-tip="Undo"
-        disabled={not game.has_begun}
-        on.click={game.undo()}
-      >
+      </IconButton>
+      <IconButton label="Undo" disabled={not game.has_begun} on.click={game.undo()}>
         <Icon name={icons.undo_2}/>
-      </button>
-      <button
-        class="icon"
-        aria-label="Start over"
-        data-tip="Start over"
-        disabled={not game.has_begun}
-        on.click={ask_to_start_over()}
-      >
+      </IconButton>
+      <IconButton label="Start over" disabled={not game.has_begun} on.click={ask_to_start_over()}>
         <Icon name={icons.skip_back}/>
-      </button>
+      </IconButton>
     </div>
   </section>
 }
