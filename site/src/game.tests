@@ -64,3 +64,10 @@ test "saved moves that break the rules change nobody" {
   tab.reload()
   expect tab.is_visible("Week 1")
 }
+
+test "the game goes on in a browser that can't save" {
+  tab = open_tab("/")
+  tab.set_storage_full(true)
+  play_week(tab, "Monday", ["Agnes", "Boris"])
+  expect habits(tab) == "kind, petty, petty, petty, petty, cruel"
+}
