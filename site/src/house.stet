@@ -25,7 +25,7 @@ pub view House(who: Neighbor, conduct: Conduct, answer: Verdict?) {
     if is_open {
       <path d="M50 45v46M24 68h52"/>
       <path d="M136 58l10-9v60h-10z" fill={color(who)}/>
-      <g transform="translate(114 72) scale(0.66)" stroke-width="2.8">
+      <g class="in-doorway" transform="translate(114 72) scale(0.66)" stroke-width="2.8">
         <Figure who={who} mood={mood}/>
       </g>
     } else {

@@ -11,6 +11,7 @@ test "an unprovoked neighbor promises once, and the deed changes when the week p
   expect tab.has_text(css(".speech"), "You have my word already.")
   expect habits(tab) == "petty, cruel → petty, petty, petty, petty, cruel"
   expect tab.has_text(css(".comic"), "Boris blasted")
+  expect tab.attribute(css(".in-doorway .face"), "data-who") == "boris"
 
   tab.double_click("Let the week pass")
   expect habits(tab) == "petty, petty, petty, petty, petty, cruel"

@@ -20,12 +20,31 @@ test "turning the wheel retells the same deeds from another beginning" {
   expect begins_on(tab, "Friday")
 }
 
+fn is_turned_by(tab: BrowserTab, degrees: Int) -> Bool {
+  (tab.attribute(css(".rotor"), "style") else "").contains("rotate: {degrees}deg")
+}
+
+test "the wheel brings the first deed to the top, and only gives a little once it's on the record" {
+  tab = open_tab("/")
+  tab.press("right")
+  expect is_turned_by(tab, -60)
+
+  tab.press("b")
+  tab.point_at(css(".dial"), 125.0, 72.0)
+  tab.pointer_down()
+  tab.point_at(css(".dial"), 0.0, 145.0)
+  expect is_turned_by(tab, -55)
+  tab.pointer_up()
+  expect is_turned_by(tab, -60) and begins_on(tab, "Tuesday")
+}
+
 test "an arrow runs from the doer to the target" {
   tab = open_tab("/")
 
   // Dev, at the bottom, is the patient one, and his target is Agnes, at the top.
   shaft = tab.attribute(css(".arrow.reads-patience .shaft"), "d") else ""
   expect shaft.starts_with("M-18.1 93.3") and shaft.ends_with("-15.5 -79.5")
+  expect tab.attribute(css(".arrow.reads-patience .head"), "transform") == "rotate(-11)"
   expect tab.count(css(".arrow[data-conduct=cruel]")) == 2
 }
 
