@@ -13,17 +13,23 @@ pub data Deed { doer: Neighbor, target: Neighbor, conduct: Conduct }
 pub data Circle { targets: [Neighbor; 6], conducts: [Conduct; 6] }
 
 pub fn Circle.deed(self, doer: Neighbor) -> Deed {
+  claim result.doer == doer
+  claim result.target == @targets[Int(doer)] and result.conduct == @conducts[Int(doer)]
+
   Deed { doer, target: @targets[Int(doer)], conduct: @conducts[Int(doer)] }
 }
 
 pub fn Conduct.softened(self) -> Conduct {
   claim result.harm == max(@harm - 1, 0)
+  claim if self == :cruel { result == :petty } else { result == :kind }
 
   if self == :cruel { :petty } else { :kind }
 }
 
 // Those who still do harm.
 pub fn Circle.quarrelers(self) -> List<Neighbor> {
+  claim every doer: Neighbor { result.has(doer) == does_harm(self, doer) }
+
   Neighbor.all.filter(doer => @deed(doer).conduct != :kind)
 }
 
@@ -31,9 +37,20 @@ pub fn Circle.quarrelers(self) -> List<Neighbor> {
 pub type Ending = kind | broken(holdout: Neighbor)
 
 pub fn Circle.ending(self) -> Ending? {
+  // An ending is declared as soon as it's due, and no sooner.
+  claim (result is some(:kind)) == every doer: Neighbor { not does_harm(self, doer) }
+  claim every holdout: Neighbor {
+    (result == some(:broken(holdout)))
+      == every doer: Neighbor { does_harm(self, doer) == (doer == holdout) }
+  }
+
   match @quarrelers() {
     [] => Ending.kind
     [holdout] => Ending.broken(holdout)
     else => none
   }
+}
+
+pub spec fn does_harm(circle: Circle, doer: Neighbor) -> Bool {
+  circle.conducts[Int(doer)] != :kind
 }

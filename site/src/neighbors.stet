@@ -15,9 +15,11 @@ Neighbor is Json
 // Who acts this many deeds later, or earlier if it's negative. The week goes round.
 pub fn Neighbor.after(self, deeds: Int) -> Neighbor {
   claim Int(result) == (Int(self) + deeds).floor_mod(6)
+  claim never panics
 
-  Neighbor.all[(Int(self) + deeds).floor_mod(6)]
+  Neighbor.all[(Int(self) + deeds.floor_mod(6)) % 6]
 }
 
 expect Neighbor.fitz.after(1) == :agnes
 expect Neighbor.boris.after(-3) == :edie
+expect Neighbor.fitz.after(Int.max_value()) == :agnes

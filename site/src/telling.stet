@@ -1,5 +1,5 @@
 // A telling cuts the circle at one deed, and reads each deed in the light of those before it.
-import ./circle { Circle, Deed }
+import ./circle { Circle, Conduct, Deed }
 import ./neighbors { Neighbor }
 
 pub table Reading | title: Str {
@@ -9,7 +9,7 @@ pub table Reading | title: Str {
   kindness        | "Kindness"
 }
 
-// The provocation is the earlier deed that harmed this one's doer, if the telling has one.
+// The provocation is the first earlier deed that harmed this one's doer, if the telling has one.
 pub data Scene { deed: Deed, provocation: Deed? }
 
 pub fn Scene.reading(self) -> Reading {
@@ -37,6 +37,7 @@ pub fn Telling.scene(self, doer: Neighbor) -> Scene {
       and suffered.target == doer
       and suffered.conduct != :kind
       and @place(suffered.doer) < @place(doer)
+      and not was_harmed_before(self, doer, @place(suffered.doer))
   }
 
   deed = @circle.deed(doer)
@@ -80,11 +81,45 @@ pub fn Telling.scenes(self) -> List<Scene> {
     if scene.deed.conduct == :kind { scene.reading() is :kindness | :patience }
   }
 
+  // A neighbor who was harmed is patient if they pass on less than they first suffered, and takes
+  // revenge if they pass on as much or more. The panel names whoever did that first harm.
+  claim every i in 0..6 {
+    every j in 0..i {
+      if is_first_harm(result, j, result[i].deed.doer) {
+        is_milder = is_milder_than(result[i].deed.conduct, result[j].deed.conduct)
+        result[i].provocation == result[j].deed
+          and result[i].reading() == if is_milder { :patience } else { :revenge }
+      }
+    }
+  }
+
+  // Anyone else is shown attacking, unless their deed is kind.
+  claim every i in 0..6 {
+    if every j in 0..i { not harms(result[j].deed, result[i].deed.doer) } {
+      result[i].provocation is none
+        and result[i].reading() == if result[i].deed.conduct == :kind { :kindness } else { :attack }
+    }
+  }
+
+  // The wheel and the doors, which ask for one scene at a time, get the comic's.
+  claim every doer: Neighbor { result[@place(doer)] == @scene(doer) }
+
   List.filled_by(6, place => @scene(@start.after(place)))
 }
 
 spec fn harms(deed: Deed, victim: Neighbor) -> Bool {
   deed.target == victim and deed.conduct != :kind
+}
+
+spec fn is_first_harm(scenes: [Scene], place: Int, victim: Neighbor) -> Bool {
+  0 <= place < scenes.size
+    and harms(scenes[place].deed, victim)
+    and every earlier in 0..place { not harms(scenes[earlier].deed, victim) }
+}
+
+// This doesn't read the table of harms, so a slip in that table can't hide here.
+spec fn is_milder_than(given: Conduct, suffered: Conduct) -> Bool {
+  (given, suffered) is (:kind, :petty) | (:kind, :cruel) | (:petty, :cruel)
 }
 
 pub spec fn was_harmed_before(telling: Telling, victim: Neighbor, place: Int) -> Bool {
