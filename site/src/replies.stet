@@ -6,6 +6,8 @@ import ./telling { Telling }
 import ./verdict { hear }
 
 pub fn reply(version: Telling, who: Neighbor, has_promised: Bool) -> Text {
+  claim never panics
+
   if has_promised { return "You have my word already. Give me until next week." }
   scene = version.scene(who)
   match hear(version, who) {

@@ -1,4 +1,5 @@
 // What a neighbor makes of a version that's told at their door.
+import ./circle { does_harm }
 import ./neighbors { Neighbor }
 import ./telling { Telling, was_harmed_before }
 
@@ -12,6 +13,10 @@ pub fn is_blamed(version: Telling, neighbor: Neighbor) -> Bool {
 }
 
 pub fn blamed(version: Telling) -> List<Neighbor> {
+  // It names just those who look unprovoked, once each, in the order of the week.
+  claim every neighbor: Neighbor { result.has(neighbor) == looks_unprovoked(version, neighbor) }
+  claim every i in 1..result.size { Int(result[i - 1]) < Int(result[i]) }
+
   Neighbor.all.filter(neighbor => is_blamed(version, neighbor))
 }
 
@@ -19,11 +24,29 @@ pub fn hear(version: Telling, listener: Neighbor) -> Verdict {
   spec shares_blame = any other: Neighbor { other != listener and looks_unprovoked(version, other) }
   claim (result == :softens) == (looks_unprovoked(version, listener) and shares_blame)
   claim (result == :rejects) == (looks_unprovoked(version, listener) and not shares_blame)
+  claim (result == :already_kind) == (not does_harm(version.circle, listener))
+  claim (result == :feels_justified)
+    == (does_harm(version.circle, listener)
+      and was_harmed_before(version, listener, version.place(listener)))
 
   if version.circle.deed(listener).conduct == :kind { return :already_kind }
   if not is_blamed(version, listener) { return :feels_justified }
   has_company = Neighbor.all.any(other => other != listener and is_blamed(version, other))
   if has_company { :softens } else { :rejects }
+}
+
+// The comic, the line of blame and the answer at the door never contradict one another.
+pub proof fn doors_agree_with_the_comic(version: Telling, who: Neighbor) {
+  spec panel = version.scenes()[version.place(who)]
+  claim blamed(version).has(who) == (panel.reading() == :attack)
+  claim (hear(version, who) == :rejects) == (blamed(version) == [who])
+  claim (hear(version, who) == :softens) == (blamed(version).has(who) and blamed(version).size > 1)
+  claim if hear(version, who) == :feels_justified { panel.provocation is not none }
+}
+
+// However the story is told, someone started it, for as long as anyone does harm.
+pub proof fn someone_is_blamed(version: Telling) {
+  claim blamed(version).is_empty() == (version.circle.ending() is some(:kind))
 }
 
 // The page declares an ending only when there's nothing left to do, and nobody is taking revenge.
