@@ -33,6 +33,12 @@ pub fn Circle.quarrelers(self) -> List<Neighbor> {
   Neighbor.all.filter(doer => @deed(doer).conduct != :kind)
 }
 
+// How many promises it would take to turn the circle kind.
+pub fn Circle.harm(self) -> Int {
+  [agnes, boris, cleo, dev, edie, fitz] = @conducts
+  agnes.harm + boris.harm + cleo.harm + dev.harm + edie.harm + fitz.harm
+}
+
 // With one quarreler left, the harm no longer goes round, but no version can reach them either.
 pub type Ending = kind | broken(holdout: Neighbor)
 

@@ -7,10 +7,39 @@ import ./verdict { hear, looks_unprovoked }
 pub data Week { version: Telling, promised: List<Neighbor> = [] }
 
 pub type Mediation { pub readonly week: Week, pub readonly past: List<Week> }
-  // Every promise was won by this week's version.
+  // Every promise was won by this week's version, and nobody has promised twice.
   claim every neighbor in @week.promised { hear(@week.version, neighbor) == :softens }
+  claim has_no_repeats(@week.promised)
+  // The same goes for each week that has passed, and none passed without a promise.
+  claim every earlier in @past { could_pass(earlier) }
+  // Each week begins with the circle that the one before it left.
+  claim every i in 1..@past.size { @past[i].version.circle == @past[i - 1].outcome() }
+  claim if @past.last() is some(last) { @week.version.circle == last.outcome() }
+  // So every week that's counted took some harm out of the circle.
+  claim @past.size + @week.version.circle.harm() <= opening_of(@past, @week).harm()
+
+pub spec fn could_pass(week: Week) -> Bool {
+  not week.promised.is_empty()
+    and has_no_repeats(week.promised)
+    and every neighbor in week.promised { hear(week.version, neighbor) == :softens }
+}
+
+pub spec fn has_no_repeats(people: [Neighbor]) -> Bool {
+  every later in 0..people.size {
+    every earlier in 0..later { people[earlier] != people[later] }
+  }
+}
+
+spec fn opening_of(past: [Week], week: Week) -> Circle {
+  if past.is_empty() { week.version.circle } else { past[0].version.circle }
+}
+
+// The circle as it was in the first week.
+pub spec fn Mediation.opening(self) -> Circle { opening_of(@past, @week) }
 
 pub fn Mediation.new(circle: Circle) -> Mediation {
+  claim result.circle() == circle and result.past.is_empty() and result.week.promised.is_empty()
+
   Mediation { week: Week { version: Telling { circle, start: :agnes } }, past: [] }
 }
 
@@ -18,6 +47,9 @@ pub fn Mediation.circle(self) -> Circle { @week.version.circle }
 
 // Once a version has won a promise, it's the only one that can be told that week.
 pub fn Mediation.settled_start(self) -> Neighbor? {
+  claim (result is none) == @week.promised.is_empty()
+  claim if result is some(start) { start == @week.version.start }
+
   if @week.promised.is_empty() { none } else { @week.version.start }
 }
 
@@ -30,7 +62,7 @@ pub fn Mediation.knock(edit self, start: Neighbor, door: Neighbor) -> Bool {
   }
 
   claim if not result { identical(self, old self) }
-  claim @circle() == old @circle()
+  claim @circle() == old @circle() and @past == old @past
 
   if (@settled_start() else start) != start or @week.promised.has(door) { return false }
   version = Telling { circle: @circle(), start }
@@ -45,6 +77,10 @@ pub fn Mediation.end_week(edit self) -> Bool {
   spec heard = old @week.version
   claim result == not old @week.promised.is_empty()
   claim @week.promised.is_empty() and @circle().targets == heard.circle.targets
+
+  // The week goes on the record just as it was, and nothing that's on the record changes.
+  claim if result { @past == old @past + [old @week] } else { identical(self, old self) }
+  claim @opening() == old @opening()
 
   // Those who promised soften by exactly one step, and nobody else changes.
   claim every doer: Neighbor {
@@ -69,8 +105,23 @@ pub fn Mediation.end_week(edit self) -> Bool {
 
 // The circle as it will be once this week's promises are kept.
 pub fn Week.outcome(self) -> Circle {
+  claim result.targets == @version.circle.targets
+  claim every doer: Neighbor {
+    was = @version.circle.deed(doer).conduct
+    result.deed(doer).conduct == if @promised.has(doer) { was.softened() } else { was }
+  }
+
+  claim if could_pass(self) { result.harm() < @version.circle.harm() }
+
   var circle = @version.circle
-  for doer in Neighbor.all {
+  for seat, doer in Neighbor.all {
+    invariant circle.targets == @version.circle.targets
+    invariant every other: Neighbor {
+      was = @version.circle.deed(other).conduct
+      circle.deed(other).conduct
+        == if Int(other) < seat and @promised.has(other) { was.softened() } else { was }
+    }
+
     if @promised.has(doer) {
       circle.conducts[Int(doer)] = circle.deed(doer).conduct.softened()
     }
