@@ -8,8 +8,7 @@ pub data Week { version: Telling, promised: List<Neighbor> = [] }
 
 pub type Mediation { pub readonly week: Week, pub readonly past: List<Week> }
   // Every promise was won by this week's version, and nobody has promised twice.
-  claim every neighbor in @week.promised { hear(@week.version, neighbor) == :softens }
-  claim has_no_repeats(@week.promised)
+  claim is_fair(@week)
   // The same goes for each week that has passed, and none passed without a promise.
   claim every earlier in @past { could_pass(earlier) }
   // Each week begins with the circle that the one before it left.
@@ -18,17 +17,13 @@ pub type Mediation { pub readonly week: Week, pub readonly past: List<Week> }
   // So every week that's counted took some harm out of the circle.
   claim @past.size + @week.version.circle.harm() <= opening_of(@past, @week).harm()
 
-pub spec fn could_pass(week: Week) -> Bool {
-  not week.promised.is_empty()
-    and has_no_repeats(week.promised)
-    and every neighbor in week.promised { hear(week.version, neighbor) == :softens }
-}
-
-pub spec fn has_no_repeats(people: [Neighbor]) -> Bool {
-  every later in 0..people.size {
-    every earlier in 0..later { people[earlier] != people[later] }
+pub spec fn is_fair(week: Week) -> Bool {
+  every i, neighbor in week.promised {
+    hear(week.version, neighbor) == :softens and every j in 0..i { week.promised[j] != neighbor }
   }
 }
+
+pub spec fn could_pass(week: Week) -> Bool { is_fair(week) and not week.promised.is_empty() }
 
 spec fn opening_of(past: [Week], week: Week) -> Circle {
   if past.is_empty() { week.version.circle } else { past[0].version.circle }
@@ -112,6 +107,8 @@ pub fn Week.outcome(self) -> Circle {
   }
 
   claim if could_pass(self) { result.harm() < @version.circle.harm() }
+  claim never panics
+  claim terminates
 
   var circle = @version.circle
   for seat, doer in Neighbor.all {

@@ -28,6 +28,8 @@ pub fn hear(version: Telling, listener: Neighbor) -> Verdict {
   claim (result == :feels_justified)
     == (does_harm(version.circle, listener)
       and was_harmed_before(version, listener, version.place(listener)))
+  claim never panics
+  claim terminates
 
   if version.circle.deed(listener).conduct == :kind { return :already_kind }
   if not is_blamed(version, listener) { return :feels_justified }
