@@ -36,3 +36,38 @@ test "the circle turns kind if the last ones soften together, and breaks if one 
   expect mediation.circle().ending() == some(:kind)
   expect mediation.past.size == 3
 }
+
+// Each week's beginning and doors, worked out apart from the hints.
+fn quickest_game(quarrel: Quarrel) -> List<(Neighbor, List<Neighbor>)> {
+  match quarrel {
+    :usual_week => [
+      (:agnes, [:agnes, :boris, :edie]),
+      (:dev, [:dev, :fitz, :boris]),
+      (:dev, [:fitz, :cleo]),
+    ]
+    :short_fuses => [
+      (:agnes, [:agnes, :boris, :dev, :edie]),
+      (:dev, [:dev, :edie, :fitz, :boris, :cleo]),
+    ]
+    :bad_blood => [
+      (:boris, [:boris, :cleo, :edie]),
+      (:dev, [:dev, :agnes, :cleo]),
+      (:boris, [:boris, :fitz, :agnes]),
+    ]
+    :long_grudge => [
+      (:edie, [:edie, :agnes]),
+      (:edie, [:edie, :agnes]),
+      (:cleo, [:cleo, :dev, :fitz, :boris]),
+      (:cleo, [:cleo, :fitz, :boris]),
+    ]
+  }
+}
+
+test "each quarrel can be turned kind in its par" {
+  quarrel = Quarrel.all[each(0..Quarrel.all.size)]
+  var mediation = Mediation(quarrel.circle())
+  for (start, doors) in quickest_game(quarrel) { play_week(edit mediation, start, doors) }
+
+  expect mediation.circle().ending() is some(:kind)
+  expect mediation.past.size == quarrel.par
+}

@@ -1,7 +1,7 @@
 // Finds the quickest way to turn a circle kind. Habits only ever soften, so a quarrel has at most
 // 729 circles, and the search never comes back to one.
 import ./circle { Circle, does_harm }
-import ./mediation { Week, could_pass, is_fair }
+import ./mediation { Mediation, Week, could_pass, is_fair }
 import ./neighbors { Neighbor }
 import ./telling { Telling }
 import ./verdict { hear }
@@ -166,6 +166,16 @@ pub spec fn can_turn_kind(circle: Circle, weeks: Int) -> Bool {
   any week: Week {
     week.version.circle == circle and could_pass(week) and can_turn_kind(week.outcome(), weeks - 1)
   }
+}
+
+// The search's claims are about real games: one that has turned kind is among the ways above.
+pub proof fn counts_real_games(talks: Mediation, from: Int) {
+  require 0 <= from < talks.past.size and talks.circle().ending() is some(:kind)
+  decreases talks.past.size - from
+  claim can_turn_kind(talks.past[from].version.circle, talks.past.size - from)
+
+  if from + 1 < talks.past.size { counts_real_games(talks, from + 1) }
+  prove can_turn_kind(talks.past[from].outcome(), talks.past.size - from - 1)
 }
 
 // It can be done in this many weeks, unless that's `hopeless`, and it can't be done in fewer.

@@ -1,6 +1,7 @@
 // Each issue of the comic tangles the same six neighbors in a different way.
 import json { Json }
-import ./circle { Circle }
+import ./circle { Circle, does_harm }
+import ./neighbors { Neighbor }
 
 // Par is the fewest weeks in which the circle can be turned kind.
 pub table Quarrel | title: Str        | par: Int {
@@ -15,6 +16,13 @@ Quarrel is Json
 pub fn Quarrel.next(self) -> Quarrel? { Quarrel.all.get(Int(self) + 1) }
 
 pub fn Quarrel.circle(self) -> Circle {
+  // All six begin in the quarrel, and each is the target of just one other. So in a telling, the
+  // first harm that someone suffers is the only one.
+  claim every doer: Neighbor { does_harm(result, doer) and result.deed(doer).target != doer }
+  claim every victim: Neighbor {
+    Neighbor.all.count(doer => result.deed(doer).target == victim) == 1
+  }
+
   match self {
     :usual_week => Circle {
       targets: [:cleo, :dev, :fitz, :agnes, :boris, :edie],
