@@ -2,9 +2,11 @@
 // no saved text can give a circle that the rules wouldn't.
 import json { Json }
 import ./circle { Circle }
-import ./mediation { Mediation }
+import ./mediation { Mediation, Week }
 import ./neighbors { Neighbor }
 import ./quarrels { Quarrel }
+import ./telling { Telling }
+import ./verdict { hear }
 
 pub type Move = knock(start: Neighbor, door: Neighbor) | end_week
 Move is Json
@@ -12,24 +14,65 @@ Move is Json
 pub data Casefile { moves: List<Move> = [], best_weeks: Int? = none }
 Casefile is Json
 
-// The quarrel that's open, and each one's casefile under its name.
-pub data Progress { quarrel: Quarrel = :usual_week, casefiles: Map<Text, Casefile> = Map() }
-Progress is Json
+// The quarrel that's open, and each one's casefile under its name. Only the methods here change it.
+pub type Progress {
+  pub readonly quarrel: Quarrel = :usual_week,
+  casefiles: Map<Text, Casefile> = Map(),
+}
+
+pub Progress is Json
+
+pub fn Progress.new() -> Progress { Progress {} }
 
 pub fn Progress.casefile(self, quarrel: Quarrel) -> Casefile {
   @casefiles.get(quarrel.name) else Casefile {}
 }
 
-pub fn Casefile.replay(self, opening: Circle) -> Mediation {
+// The open quarrel, as it stands.
+pub fn Progress.talks(self) -> Mediation {
+  claim result == replayed(@quarrel.circle(), @casefile(@quarrel).moves)
+  claim result.opening() == @quarrel.circle()
+
+  @casefile(@quarrel).replay(@quarrel.circle())
+}
+
+fn Casefile.replay(self, opening: Circle) -> Mediation {
+  claim result == replayed(opening, @moves) and result.opening() == opening
+
+  // Nobody has promised or softened without hearing that very version at their own door.
+  claim was_knocked_for(result.week, @moves)
+  claim every week in result.past { was_knocked_for(week, @moves) }
+
   var mediation = Mediation(opening)
-  for move in @moves { _ = make(edit mediation, move) }
+  for index, move in @moves {
+    invariant mediation == replayed(opening, @moves[..index]) and mediation.opening() == opening
+    invariant was_knocked_for(mediation.week, @moves)
+    invariant every week in mediation.past { was_knocked_for(week, @moves) }
+
+    _ = make(edit mediation, move)
+  }
 
   mediation
 }
 
-// A move that changes nothing isn't kept, so that Undo always undoes something.
+pub fn Progress.open(edit self, quarrel: Quarrel) {
+  claim identical(self, Progress { ..old self, quarrel })
+
+  @quarrel = quarrel
+}
+
+// A move that changes nothing isn't kept.
 pub fn Progress.add(edit self, move: Move) {
-  var mediation = @casefile(@quarrel).replay(@quarrel.circle())
+  claim @talks() == made(old @talks(), move)
+  claim if @talks() == old @talks() {
+    identical(self, old self)
+  } else {
+    @casefile(@quarrel).moves == old @casefile(@quarrel).moves + [move]
+  }
+
+  claim keeps_the_rest(old self, self, @quarrel)
+
+  var mediation = @talks()
   if not make(edit mediation, move) { return }
 
   edit casefile = @casefiles.get_or_insert(@quarrel.name, Casefile {})
@@ -40,17 +83,119 @@ pub fn Progress.add(edit self, move: Move) {
   }
 }
 
+// Takes back the last move that changed anything. Saved text may have others after it.
 pub fn Progress.undo(edit self) {
-  if edit @casefiles.get(@quarrel.name) is some(casefile) { _ = casefile.moves.pop() }
+  // It goes back by exactly one move, if there is one.
+  claim if (old @talks()).has_begun() {
+    @talks() != old @talks() and any move: Move { made(@talks(), move) == old @talks() }
+  } else {
+    @talks() == old @talks()
+  }
+
+  // If that move is the last one saved, as it is after `add`, the game is just as it was before it.
+  spec moves = old @casefile(@quarrel).moves
+  claim if not moves.is_empty() {
+    before = replayed(@quarrel.circle(), moves[..moves.size - 1])
+    if before != old @talks() { @talks() == before }
+  }
+
+  claim keeps_the_rest(old self, self, @quarrel)
+
+  opening = @quarrel.circle()
+  if edit @casefiles.get(@quarrel.name) is some(casefile) {
+    casefile.moves.truncate(last_change(opening, casefile.moves) else 0)
+  }
+}
+
+fn last_change(opening: Circle, moves: [Move]) -> Int? {
+  claim (result is none) == (not replayed(opening, moves).has_begun())
+  claim if result is some(at) {
+    is_last_change(opening, moves, at)
+  } else {
+    replayed(opening, moves) == Mediation(opening)
+  }
+
+  var mediation = Mediation(opening), last: Int? = none
+  for index, move in moves {
+    invariant mediation == replayed(opening, moves[..index])
+    invariant if last is some(at) {
+      mediation.has_begun() and is_last_change(opening, moves[..index], at)
+    } else {
+      mediation == Mediation(opening)
+    }
+
+    if make(edit mediation, move) { last = index }
+  }
+
+  last
 }
 
 pub fn Progress.start_over(edit self) {
+  claim @talks() == Mediation(@quarrel.circle())
+  claim keeps_the_rest(old self, self, @quarrel)
+
   if edit @casefiles.get(@quarrel.name) is some(casefile) { casefile.moves.clear() }
 }
 
 fn make(edit mediation: Mediation, move: Move) -> Bool {
+  // The claims above speak of this function, so these say what it does.
+  spec was = old mediation
+  claim if move is :knock(start, door) {
+    version = Telling { circle: was.circle(), start }
+    is_allowed = was.week.promised.is_empty()
+      or (was.week.version == version and not was.week.promised.has(door))
+    result == (is_allowed and hear(version, door) == :softens)
+      and mediation.past == was.past
+      and if result {
+        mediation.week.version == version and mediation.week.promised == was.week.promised + [door]
+      }
+  }
+
+  claim if move is :end_week {
+    result == (not was.week.promised.is_empty())
+      and if result {
+        mediation.past == was.past + [was.week] and mediation.week.promised.is_empty()
+      }
+  }
+
+  claim if not result { identical(mediation, was) }
+
   match move {
     :knock(start, door) => mediation.knock(start, door)
     :end_week => mediation.end_week()
+  }
+}
+
+// `make`, in a form that a claim can call.
+fn made(before: Mediation, move: Move) -> Mediation {
+  claim never panics
+  claim terminates
+
+  var after = copy before
+  _ = make(edit after, move)
+  after
+}
+
+spec fn replayed(opening: Circle, moves: [Move]) -> Mediation {
+  last = moves.last() else return Mediation(opening)
+  made(replayed(opening, moves[..moves.size - 1]), last)
+}
+
+spec fn is_last_change(opening: Circle, moves: [Move], at: Int) -> Bool {
+  if not (0 <= at < moves.size) { return false }
+  (before, now) = (replayed(opening, moves[..at]), replayed(opening, moves))
+  before != now
+    and made(before, moves[at]) == now
+    and (at == moves.size - 1 or replayed(opening, moves[..moves.size - 1]) == now)
+}
+
+spec fn was_knocked_for(week: Week, moves: [Move]) -> Bool {
+  every door in week.promised { moves.has(:knock(week.version.start, door)) }
+}
+
+// The same quarrel is open, and no casefile but one has changed.
+spec fn keeps_the_rest(before: Progress, after: Progress, changed: Quarrel) -> Bool {
+  after.quarrel == before.quarrel and every other: Quarrel {
+    other == changed or after.casefile(other) == before.casefile(other)
   }
 }

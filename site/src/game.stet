@@ -9,11 +9,10 @@ import ./telling { Telling }
 
 pub data Visit { door: Neighbor, words: Text }
 
-live saved = storage.slot("progress", Progress {}, on.outside_change: leave_doorstep())
+live saved = storage.slot("progress", Progress(), on.outside_change: leave_doorstep())
 pub live quarrel = @saved.value.quarrel
-live casefile = @saved.value.casefile(@quarrel)
-pub live talks = @casefile.replay(@quarrel.circle())
-pub live has_begun = not @casefile.moves.is_empty()
+pub live talks = @saved.value.talks()
+pub live has_begun = @talks.has_begun()
 pub live ending = @talks.circle().ending()
 
 pub var is_epilogue_open = false
@@ -34,7 +33,7 @@ pub fn open_quarrel(chosen: Quarrel) {
   stay_put()
   @wants_hint = false
   show_epilogue(false)
-  @saved.change(it => it.quarrel = chosen)
+  @saved.change(it => it.open(chosen))
 }
 
 pub fn turn_to(wanted: Int) {

@@ -1,5 +1,5 @@
 import json
-import test_tabs { css, open_tab }
+import test_tabs { BrowserTab, css, open_tab }
 import ./casefile { Casefile }
 import ./playing { begins_on, habits, play_week }
 
@@ -48,16 +48,15 @@ test "two tabs share one mediation, and can't tell two versions in a week" {
   expect habits(first) == "petty, cruel, petty, petty → kind, petty, cruel → petty"
 }
 
+fn save_moves(tab: BrowserTab, take moves: List<Move>) {
+  forged = json.encode(Casefile { moves })
+  tab.store(:local, "progress", `{"casefiles":{"usual_week":FILE}}`.replace("FILE", forged))
+  tab.reload()
+}
+
 test "saved moves that break the rules change nobody" {
   tab = open_tab("/")
-  forged = Casefile {
-    moves: [:knock(:agnes, :cleo), :knock(:agnes, :agnes), :knock(:dev, :dev), :end_week],
-  }
-
-  var progress = Progress {}
-  progress.casefiles["usual_week"] = forged
-  tab.store(:local, "progress", json.encode(progress))
-  tab.reload()
+  save_moves(tab, [:knock(:agnes, :cleo), :knock(:agnes, :agnes), :knock(:dev, :dev), :end_week])
   expect habits(tab) == "kind, cruel, petty, petty, petty, cruel"
 
   tab.store(:local, "progress", "nonsense")
@@ -70,4 +69,11 @@ test "the game goes on in a browser that can't save" {
   tab.set_storage_full(true)
   play_week(tab, "Monday", ["Agnes", "Boris"])
   expect habits(tab) == "kind, petty, petty, petty, petty, cruel"
+}
+
+test "Undo skips saved moves that came to nothing" {
+  tab = open_tab("/")
+  save_moves(tab, [:end_week, :knock(:agnes, :agnes), :knock(:agnes, :cleo), :knock(:dev, :dev)])
+  tab.click("Undo")
+  expect habits(tab) == "petty, cruel, petty, petty, petty, cruel" and tab.is_disabled("Undo")
 }

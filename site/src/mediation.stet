@@ -40,6 +40,8 @@ pub fn Mediation.new(circle: Circle) -> Mediation {
 
 pub fn Mediation.circle(self) -> Circle { @week.version.circle }
 
+pub fn Mediation.has_begun(self) -> Bool { not (@past.is_empty() and @week.promised.is_empty()) }
+
 // Once a version has won a promise, it's the only one that can be told that week.
 pub fn Mediation.settled_start(self) -> Neighbor? {
   claim (result is none) == @week.promised.is_empty()

@@ -10,7 +10,9 @@ pub proof fn par_is_never_beaten(quarrel: Quarrel, talks: Mediation) {
   past = talks.past
   if past.size == 1 { one_week_is_too_few(quarrel, past[0]) }
   if past.size == 2 and quarrel.par > 2 { two_weeks_are_too_few(quarrel, past[0], past[1]) }
-  if past.size == 3 and quarrel.par > 3 { three_weeks_are_too_few(quarrel, past[0], past[1], past[2]) }
+  if past.size == 3 and quarrel.par > 3 {
+    three_weeks_are_too_few(quarrel, past[0], past[1], past[2])
+  }
 }
 
 proof fn one_week_is_too_few(quarrel: Quarrel, first: Week) {
@@ -21,13 +23,21 @@ proof fn one_week_is_too_few(quarrel: Quarrel, first: Week) {
 proof fn two_weeks_are_too_few(quarrel: Quarrel, first: Week, second: Week) {
   require quarrel.par > 2 and first.version.circle == quarrel.circle()
   require could_pass(first) and follows(second, first)
-  claim second.outcome().harm() > 0 by { cases quarrel; cases first.version.start; cases second.version.start }
+  claim second.outcome().harm() > 0 by {
+    cases quarrel
+    cases first.version.start
+    cases second.version.start
+  }
 }
 
 proof fn three_weeks_are_too_few(quarrel: Quarrel, first: Week, second: Week, third: Week) {
   require quarrel.par > 3 and first.version.circle == quarrel.circle()
   require could_pass(first) and follows(second, first) and follows(third, second)
-  claim third.outcome().harm() > 0 by { cases first.version.start; cases second.version.start; cases third.version.start }
+  claim third.outcome().harm() > 0 by {
+    cases first.version.start
+    cases second.version.start
+    cases third.version.start
+  }
 }
 
 spec fn follows(week: Week, before: Week) -> Bool {
