@@ -4,6 +4,7 @@ import json { Json }
 import ./circle { Circle }
 import ./mediation { Mediation, Week }
 import ./neighbors { Neighbor }
+import ./par { is_possible_result, par_is_never_beaten }
 import ./quarrels { Quarrel }
 import ./telling { Telling }
 import ./verdict { hear }
@@ -19,13 +20,26 @@ pub type Progress {
   pub readonly quarrel: Quarrel = :usual_week,
   casefiles: Map<Text, Casefile> = Map(),
 }
+  // No method, even one that's added later, takes a medal away or makes it worse.
+  claim every method { keeps_medals(old self, self) }
 
 pub Progress is Json
 
 pub fn Progress.new() -> Progress { Progress {} }
 
-pub fn Progress.casefile(self, quarrel: Quarrel) -> Casefile {
+fn Progress.casefile(self, quarrel: Quarrel) -> Casefile {
   @casefiles.get(quarrel.name) else Casefile {}
+}
+
+// The result that earns a medal. Saved text may hold any number, and an impossible one is ignored.
+pub fn Progress.best_weeks(self, quarrel: Quarrel) -> Int? {
+  claim every weeks: Int {
+    (result == weeks)
+      == (@casefile(quarrel).best_weeks == weeks and is_possible_result(quarrel, weeks))
+  }
+
+  weeks = try @casefile(quarrel).best_weeks
+  if is_possible_result(quarrel, weeks) { weeks } else { none }
 }
 
 // The open quarrel, as it stands.
@@ -72,14 +86,26 @@ pub fn Progress.add(edit self, move: Move) {
 
   claim keeps_the_rest(old self, self, @quarrel)
 
+  // The move that turns the circle kind records its weeks, unless a game was quicker. No other
+  // does.
+  spec was_best = old @best_weeks(@quarrel)
+  claim if @talks() != old @talks() and @talks().circle().ending() is some(:kind) {
+    took = @talks().past.size
+    @best_weeks(@quarrel) == min(took, was_best else took)
+  } else {
+    @best_weeks(@quarrel) == was_best
+  }
+
   var mediation = @talks()
   if not make(edit mediation, move) { return }
 
+  best = @best_weeks(@quarrel)
   edit casefile = @casefiles.get_or_insert(@quarrel.name, Casefile {})
   casefile.moves.push(move)
   if mediation.circle().ending() is some(:kind) {
+    proof par_is_never_beaten(old @quarrel, mediation)
     weeks = mediation.past.size
-    casefile.best_weeks = min(weeks, casefile.best_weeks else weeks)
+    casefile.best_weeks = min(weeks, best else weeks)
   }
 }
 
@@ -100,6 +126,7 @@ pub fn Progress.undo(edit self) {
   }
 
   claim keeps_the_rest(old self, self, @quarrel)
+  claim @best_weeks(@quarrel) == old @best_weeks(@quarrel)
 
   opening = @quarrel.circle()
   if edit @casefiles.get(@quarrel.name) is some(casefile) {
@@ -132,6 +159,7 @@ fn last_change(opening: Circle, moves: [Move]) -> Int? {
 
 pub fn Progress.start_over(edit self) {
   claim @talks() == Mediation(@quarrel.circle())
+  claim @best_weeks(@quarrel) == old @best_weeks(@quarrel)
   claim keeps_the_rest(old self, self, @quarrel)
 
   if edit @casefiles.get(@quarrel.name) is some(casefile) { casefile.moves.clear() }
@@ -197,5 +225,13 @@ spec fn was_knocked_for(week: Week, moves: [Move]) -> Bool {
 spec fn keeps_the_rest(before: Progress, after: Progress, changed: Quarrel) -> Bool {
   after.quarrel == before.quarrel and every other: Quarrel {
     other == changed or after.casefile(other) == before.casefile(other)
+  }
+}
+
+spec fn keeps_medals(before: Progress, after: Progress) -> Bool {
+  every quarrel: Quarrel {
+    if before.best_weeks(quarrel) is some(was) {
+      after.best_weeks(quarrel) is some(now) and now <= was
+    }
   }
 }

@@ -16,6 +16,10 @@ pub type Mediation { pub readonly week: Week, pub readonly past: List<Week> }
   claim if @past.last() is some(last) { @week.version.circle == last.outcome() }
   // So every week that's counted took some harm out of the circle.
   claim @past.size + @week.version.circle.harm() <= opening_of(@past, @week).harm()
+  // The week that turns it kind takes out at least two, since nobody softens alone.
+  claim if @week.version.circle.harm() == 0 and not @past.is_empty() {
+    @past.size < opening_of(@past, @week).harm()
+  }
 
 pub spec fn is_fair(week: Week) -> Bool {
   every i, neighbor in week.promised {

@@ -3,9 +3,17 @@
 import ./mediation { Mediation, Week, could_pass }
 import ./quarrels { Quarrel }
 
+// Whether a game can take this long to turn the quarrel kind.
+pub fn is_possible_result(quarrel: Quarrel, weeks: Int) -> Bool {
+  claim if result { 2 <= quarrel.par <= weeks <= 11 }
+
+  quarrel.par <= weeks < quarrel.circle().harm()
+}
+
 pub proof fn par_is_never_beaten(quarrel: Quarrel, talks: Mediation) {
   require talks.opening() == quarrel.circle() and talks.circle().ending() is some(:kind)
   claim talks.past.size >= quarrel.par
+  claim is_possible_result(quarrel, talks.past.size)
 
   past = talks.past
   if past.size == 1 { one_week_is_too_few(quarrel, past[0]) }

@@ -34,6 +34,33 @@ test "a medal shows the best result so far" {
   expect tab.attribute(css(".medal"), "aria-label") == "Kind in a perfect 3 weeks"
 }
 
+fn save_best(tab: BrowserTab, weeks: Int) {
+  tab.store(
+    :local,
+    "progress",
+    `{"casefiles":{"usual_week":{"best_weeks":WEEKS}}}`.replace("WEEKS", "{weeks}"),
+  )
+  tab.reload()
+}
+
+test "a saved result earns a medal only if a game can really take that long" {
+  tab = open_tab("/")
+  for weeks in [-5, 0, 2, 8, 1000000] {
+    save_best(tab, weeks)
+    expect tab.count(css(".medal")) == 0
+  }
+
+  save_best(tab, 7)
+  expect tab.attribute(css(".medal"), "aria-label") == "Kind in 7 weeks"
+}
+
+test "a real result replaces an impossible one" {
+  tab = open_tab("/")
+  save_best(tab, -5)
+  take_four_weeks(tab)
+  expect tab.attribute(css(".medal"), "aria-label") == "Kind in 4 weeks"
+}
+
 test "a broken circle earns no medal" {
   tab = open_tab("/")
   play_two_weeks(tab)
