@@ -157,12 +157,12 @@ fn last_change(opening: Circle, moves: [Move]) -> Int? {
   last
 }
 
-pub fn Progress.start_over(edit self) {
-  claim @talks() == Mediation(@quarrel.circle())
-  claim @best_weeks(@quarrel) == old @best_weeks(@quarrel)
-  claim keeps_the_rest(old self, self, @quarrel)
+pub fn Progress.start_over(edit self, quarrel: Quarrel) {
+  claim replayed(quarrel.circle(), @casefile(quarrel).moves) == Mediation(quarrel.circle())
+  claim @best_weeks(quarrel) == old @best_weeks(quarrel)
+  claim keeps_the_rest(old self, self, quarrel)
 
-  if edit @casefiles.get(@quarrel.name) is some(casefile) { casefile.moves.clear() }
+  if edit @casefiles.get(quarrel.name) is some(casefile) { casefile.moves.clear() }
 }
 
 fn make(edit mediation: Mediation, move: Move) -> Bool {

@@ -31,7 +31,7 @@ pub view Epilogue(ending: Ending) {
       }
       <div class="row">
         <button on.click={game.show_epilogue(false)}>"See the street"</button>
-        <button on.click={game.start_over()}>"Try it again"</button>
+        <button on.click={game.start_over(game.quarrel)}>"Try it again"</button>
         if game.quarrel.next() is some(next) {
           <button class="primary end" on.click={game.open_quarrel(next)}>
             "Next: {next.title}"

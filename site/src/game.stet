@@ -66,9 +66,9 @@ pub fn undo() {
   @saved.change(it => it.undo())
 }
 
-pub fn start_over() {
+pub fn start_over(chosen: Quarrel) {
   stay_put()
-  @saved.change(it => it.start_over())
+  @saved.change(it => it.start_over(chosen))
 }
 
 fn record(move: Move) { @saved.change(it => it.add(move)) }

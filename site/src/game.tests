@@ -77,3 +77,17 @@ test "Undo skips saved moves that came to nothing" {
   tab.click("Undo")
   expect habits(tab) == "petty, cruel, petty, petty, petty, cruel" and tab.is_disabled("Undo")
 }
+
+test "starting over spares a quarrel that another tab opened while it was asking" {
+  (first, second) = (open_tab("/"), open_tab("/"))
+  first.click("3. Bad Blood")
+  play_week(first, "Monday", ["Agnes"])
+  first.click("1. The Usual Week")
+  play_week(first, "Monday", ["Agnes"])
+  first.click("Start over")
+  second.click("3. Bad Blood")
+  first.click("Back to week 1")
+  expect second.is_visible("Week 2")
+  second.click("1. The Usual Week")
+  expect second.is_visible("Week 1")
+}

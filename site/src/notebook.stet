@@ -51,12 +51,14 @@ pub view Notebook() {
 action ask_to_start_over() {
   skip if running
 
+  // Another tab may open a different quarrel while this one waits for an answer.
+  quarrel = game.quarrel
   if await dialog.confirm(
     "Start this quarrel over?",
     detail: "Everyone goes back to their old habits.",
     accept: "Back to week 1",
   ) {
-    game.start_over()
+    game.start_over(quarrel)
   }
 }
 
