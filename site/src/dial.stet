@@ -6,7 +6,11 @@ pub const notch_degrees = 60.0
 const degrees_per_radian = 57.29577951308232
 
 // Notches count on past a full turn, so that the wheel never spins back to get from Fitz to Agnes.
-pub fn start_at(notch: Int) -> Neighbor { Neighbor.agnes.after(notch) }
+pub fn start_at(notch: Int) -> Neighbor {
+  claim Int(result) == notch.floor_mod(6)
+
+  Neighbor.agnes.after(notch)
+}
 
 pub fn nearest_notch(from: Int, start: Neighbor) -> Int {
   claim start_at(result) == start and -3 <= result - from <= 3

@@ -27,6 +27,9 @@ pub live is_settled = @talks.settled_start() is not none
 pub live notch = nearest_notch(@chosen_notch, @talks.settled_start() else start_at(@chosen_notch))
 pub live version = Telling { circle: @talks.circle(), start: start_at(@notch) }
 
+// The comic shows the version that the week's promises were made on.
+tested claim if @is_settled { @version == @talks.week.version }
+
 pub fn best_weeks(of: Quarrel) -> Int? { @saved.value.best_weeks(of) }
 
 pub fn open_quarrel(chosen: Quarrel) {

@@ -1,6 +1,6 @@
 // Plays generated sessions on the page, and on a plain model that shares no code with it.
 import test_tabs { BrowserTab, css, open_tab, role }
-import ./model { Model }
+import ./model { Model, pars }
 import ./readback { expect_comic, expect_last_page, expect_page, expect_reply, named_in, people }
 
 with test_tabs
@@ -86,6 +86,56 @@ test "the page agrees with a plain model, week after week" (issue: Issue, rounds
   var model = Model {}
   upset(tab, edit model, :open(issue))
   for round in rounds { play(tab, edit model, round) }
+}
+
+// Does what the hints say, and expects to be done in the week that each of them names.
+fn follow_hints(tab: BrowserTab, edit model: Model) {
+  var forecasts = List<Text>()
+  while model.quarrelers() > 1 {
+    tab.click(role(:button, "Hint"))
+    advice = tab.texts(css(".advice"))[0]
+    forecasts.push(advice)
+
+    var doors = named_in(advice)
+    if model.game().story.promised.is_empty() {
+      turn(tab, edit model, (doors.remove(0) - model.first).floor_mod(6))
+    }
+
+    for door in doors { knock(tab, edit model, door) }
+    expect not model.game().story.promised.is_empty()
+      and doors.all(door => model.game().story.promised.has(door))
+    end_week(tab, edit model)
+  }
+
+  expect model.quarrelers() == 0
+  for advice in forecasts {
+    expect advice.ends_with("done in week {model.game().past.size}.")
+  }
+}
+
+// Generated sessions are short, and seldom win twice.
+test "long games in each quarrel agree with the model, through their endings and medals" {
+  set_time_limit(120s)
+  issue = each(0..4)
+  tab = open_tab("/")
+  var model = Model {}
+  upset(tab, edit model, :open(issue))
+
+  // Two weeks are spent on one door each, and the hints take over in the middle of the third.
+  for week in 0..3 {
+    while model.attackers().size < 2 { turn(tab, edit model, 1) }
+    knock(tab, edit model, model.attackers()[0])
+    if week < 2 { end_week(tab, edit model) }
+  }
+
+  follow_hints(tab, edit model)
+  expect model.game().past.size > pars[issue]
+  for how in [Upset.reload, :undo(2), :open((issue + 1) % 4), :open(issue), :start_over] {
+    upset(tab, edit model, how)
+  }
+
+  follow_hints(tab, edit model)
+  expect model.bests[issue] == pars[issue]
 }
 
 test "random clicks and reloads never crash the page" {
