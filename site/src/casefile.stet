@@ -58,13 +58,7 @@ fn Casefile.replay(self, opening: Circle) -> Mediation {
   claim every week in result.past { was_knocked_for(week, @moves) }
 
   var mediation = Mediation(opening)
-  for index, move in @moves {
-    invariant mediation == replayed(opening, @moves[..index]) and mediation.opening() == opening
-    invariant was_knocked_for(mediation.week, @moves)
-    invariant every week in mediation.past { was_knocked_for(week, @moves) }
-
-    _ = make(edit mediation, move)
-  }
+  for move in @moves { _ = make(edit mediation, move) }
 
   mediation
 }

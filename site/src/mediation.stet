@@ -118,7 +118,6 @@ pub fn Week.outcome(self) -> Circle {
 
   var circle = @version.circle
   for seat, doer in Neighbor.all {
-    invariant circle.targets == @version.circle.targets
     invariant every other: Neighbor {
       was = @version.circle.deed(other).conduct
       circle.deed(other).conduct

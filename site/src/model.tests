@@ -17,7 +17,9 @@ pub data Model {
   bests: [Int?; 4] = [none; 4],
 }
 
-pub fn Model.game(self) -> Game { @histories[@quarrel].last() else panic("a history has a start") }
+pub fn Model.game(self) -> Game {
+  @histories[@quarrel].last() else panic("a history has a start")
+}
 
 pub fn Model.can_undo(self) -> Bool { @histories[@quarrel].size > 1 }
 

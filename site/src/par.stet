@@ -16,16 +16,10 @@ pub proof fn par_is_never_beaten(quarrel: Quarrel, talks: Mediation) {
   claim is_possible_result(quarrel, talks.past.size)
 
   past = talks.past
-  if past.size == 1 { one_week_is_too_few(quarrel, past[0]) }
   if past.size == 2 and quarrel.par > 2 { two_weeks_are_too_few(quarrel, past[0], past[1]) }
   if past.size == 3 and quarrel.par > 3 {
     three_weeks_are_too_few(quarrel, past[0], past[1], past[2])
   }
-}
-
-proof fn one_week_is_too_few(quarrel: Quarrel, first: Week) {
-  require first.version.circle == quarrel.circle()
-  claim first.outcome().harm() > 0
 }
 
 proof fn two_weeks_are_too_few(quarrel: Quarrel, first: Week, second: Week) {

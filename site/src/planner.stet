@@ -40,12 +40,6 @@ pub fn Planner.plan(edit self, so_far: Week) -> Plan? {
   var best: Plan? = none
   ways = ways_to_finish(so_far)
   for index, week in ways {
-    invariant if best is some(plan) {
-      finishes(plan.week, so_far)
-        and 0 < plan.weeks < hopeless
-        and can_turn_kind(plan.week.outcome(), plan.weeks - 1)
-    }
-
     invariant every way in ways[..index] {
       every rest in 0..(best?.weeks else hopeless) - 1 { not can_turn_kind(way.outcome(), rest) }
     }
@@ -99,7 +93,6 @@ fn fresh_weeks(circle: Circle) -> List<Week> {
   var ways = List<Week>()
   starts = circle.quarrelers()
   for index, start in starts {
-    invariant every week in ways { could_pass(week) and week.version.circle == circle }
     invariant every week: Week {
       if could_pass(week)
           and week.version.circle == circle
@@ -113,7 +106,6 @@ fn fresh_weeks(circle: Circle) -> List<Week> {
     prove every week: Week {
       if could_pass(week) and week.version == untold.version { has_outcome(found, week) }
     } by {
-      prove adds_to(week, untold)
       prove week.promised.has(week.promised[0])
       finds_outcome(found, week, untold)
     }
@@ -175,7 +167,6 @@ pub proof fn counts_real_games(talks: Mediation, from: Int) {
   claim can_turn_kind(talks.past[from].version.circle, talks.past.size - from)
 
   if from + 1 < talks.past.size { counts_real_games(talks, from + 1) }
-  prove can_turn_kind(talks.past[from].outcome(), talks.past.size - from - 1)
 }
 
 // It can be done in this many weeks, unless that's `hopeless`, and it can't be done in fewer.

@@ -43,7 +43,11 @@ pub fn expect_page(tab: BrowserTab, model: Model) {
   game = model.game()
   expect tab.texts(css(".habit")) == List.filled_by(6, who => {
     harm = game.harms[who]
-    if game.story.promised.has(who) { "{conducts[harm]} → {conducts[harm - 1]}" } else { "is {conducts[harm]}" }
+    if game.story.promised.has(who) {
+      "{conducts[harm]} → {conducts[harm - 1]}"
+    } else {
+      "is {conducts[harm]}"
+    }
   })
 
   for quarrel, best in model.bests {
@@ -129,7 +133,17 @@ pub fn expect_last_page(tab: BrowserTab, model: Model) {
   }
 
   par = pars[model.quarrel]
-  remark = if past.size == par { "Nobody could have done it faster." } else { "It can be done in {par}." }
-  scores: List<Text> = if model.quarrelers() == 0 { ["It took you {past.size} weeks. {remark}"] } else { [] }
+  remark = if past.size == par {
+    "Nobody could have done it faster."
+  } else {
+    "It can be done in {par}."
+  }
+
+  scores: List<Text> = if model.quarrelers() == 0 {
+    ["It took you {past.size} weeks. {remark}"]
+  } else {
+    []
+  }
+
   expect tab.texts(css(".score")) == scores
 }

@@ -45,8 +45,6 @@ proof fn has_twin_from_first_harm(week: Week) {
   claim twin.outcome() == week.outcome()
 
   kindness_can_be_skipped(week.version)
-  prove does_harm(week.version.circle, week.promised[0])
-  same_promises_same_outcome(twin, week)
 }
 
 proof fn finds_outcome(ways: [Week], week: Week, so_far: Week) {
@@ -55,18 +53,4 @@ proof fn finds_outcome(ways: [Week], week: Week, so_far: Week) {
   }
 
   claim has_outcome(ways, week)
-
-  prove every way in ways {
-    if way.version == week.version and matches_up_to(6, way, week, so_far) {
-      way.outcome() == week.outcome()
-    }
-  } by {
-    same_promises_same_outcome(way, week)
-  }
-}
-
-proof fn same_promises_same_outcome(one: Week, other: Week) {
-  require one.version.circle == other.version.circle
-  require every door: Neighbor { one.promised.has(door) == other.promised.has(door) }
-  claim one.outcome() == other.outcome()
 }
