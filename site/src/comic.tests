@@ -16,6 +16,18 @@ test "the comic opens on Monday, and frames each deed by what came before" {
     == ["Attack", "Attack", "Revenge", "Patience", "Attack", "Revenge"]
 }
 
+test "each doer's remark suits how their deed reads" {
+  tab = open_tab("/")
+  expect tab.texts(css(".punchline q")) == [
+    "You looked dry, dear.",
+    "I call this one ‘You.’",
+    "Best served cold!",
+    "I could have used turbo.",
+    "I paint what I see.",
+    "Avenge me, Mabel!",
+  ]
+}
+
 test "a panel draws its doer, its target and whoever provoked it" {
   tab = open_tab("/")
   expect tab.attribute(css(".panel:nth-child(4) .doer .face"), "data-who") == "dev"

@@ -33,7 +33,7 @@ test "the circle turns kind if the last ones soften together, and breaks if one 
   expect hasty.circle().ending() == some(:broken(:fitz))
 
   play_week(edit mediation, :dev, [:dev, :fitz])
-  expect mediation.circle().ending() == some(:kind)
+  expect mediation.circle().ending() is some(:kind)
   expect mediation.past.size == 3
 }
 

@@ -106,6 +106,40 @@ fn expect_notebook(tab: BrowserTab, model: Model) {
   }
 }
 
+table face_for(stamp: Str) -> Str {
+  "Attack" => "wicked"
+  "Revenge" => "furious"
+  "Patience" => "serene"
+  else => "happy"
+}
+
+// The selector of a neighbor's face, in a mood.
+fn face(who: Int, mood: Str) -> Text { ".face[data-who={people[who].lower_ascii()}][data-mood={mood}]" }
+
+// The pictures take many questions to read, so generated sessions leave them out.
+pub fn expect_pictures(tab: BrowserTab, model: Model) {
+  expect (tab.attribute(css(".dial"), "aria-label") else "").ends_with(people[model.first])
+  for place, panel in model.panels() {
+    (doer, reading) = (face(panel.doer, face_for(panel.stamp)), panel.stamp.lower_ascii())
+    frame = ".panel.reads-{reading}:nth-child({place + 1})"
+    victim = face(panel.victim, ["happy", "peeved", "shocked"][panel.harm])
+    expect tab.count(css("{frame} .doer {doer}")) == 1
+    expect tab.count(css("{frame} .target {victim}")) == 1
+    expect tab.count(css("{frame} .props[data-conduct={conducts[panel.harm]}]")) == 1
+    if panel.culprit is some(culprit) {
+      expect tab.count(css("{frame} .memory {face(culprit, "wicked")}")) == 1
+    }
+
+    expect tab.count(css(".rider {doer}")) == 1
+    expect tab.count(css(".sector.reads-{reading}:nth-of-type({panel.doer + 1})")) == 1
+  }
+
+  expect tab.count(css(".memory")) == model.panels().count(panel => panel.culprit is not none)
+  for who in model.game().story.promised {
+    expect tab.count(css(".in-doorway {face(who, "sheepish")}")) == 1
+  }
+}
+
 // The model is as it was before the knock.
 pub fn expect_reply(tab: BrowserTab, model: Model, door: Int) {
   panel = model.panels()[(door - model.first).floor_mod(6)]
@@ -130,6 +164,7 @@ pub fn expect_last_page(tab: BrowserTab, model: Model) {
   for index, story in past {
     expect recaps[index].starts_with("In week {index + 1} ")
     expect named_in(recaps[index]) == [story.first] + story.promised
+    expect tab.count(css(".epilogue li:nth-child({index + 1}) {face(story.first, "sheepish")}")) == 1
   }
 
   par = pars[model.quarrel]

@@ -1,7 +1,9 @@
 // Plays generated sessions on the page, and on a plain model that shares no code with it.
 import test_tabs { BrowserTab, css, open_tab, role }
 import ./model { Model, pars }
-import ./readback { expect_comic, expect_last_page, expect_page, expect_reply, named_in, people }
+import ./readback {
+  expect_comic, expect_last_page, expect_page, expect_pictures, expect_reply, named_in, people,
+}
 
 with test_tabs
 
@@ -104,6 +106,7 @@ fn follow_hints(tab: BrowserTab, edit model: Model) {
     for door in doors { knock(tab, edit model, door) }
     expect not model.game().story.promised.is_empty()
       and doors.all(door => model.game().story.promised.has(door))
+    expect_pictures(tab, model)
     end_week(tab, edit model)
   }
 

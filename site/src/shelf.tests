@@ -1,6 +1,6 @@
 import test_tabs { BrowserTab, css, open_tab }
 import ./neighbors { Neighbor }
-import ./playing { habits, knock, play_two_weeks, play_week }
+import ./playing { begins_on, habits, knock, play_two_weeks, play_week, turn_to }
 
 with test_tabs
 
@@ -11,6 +11,15 @@ test "each quarrel keeps its own half-finished week" {
   expect habits(tab) == "cruel, cruel, cruel, petty, petty, petty" and tab.is_disabled("Undo")
   tab.click("1. The Usual Week")
   expect habits(tab) == "petty → kind, cruel, petty, petty, petty, cruel"
+}
+
+test "the wheel stays where a promise held it, when another quarrel is opened" {
+  tab = open_tab("/")
+  turn_to(tab, "Thursday")
+  knock(tab, "Dev")
+  tab.reload()
+  tab.click("3. Bad Blood")
+  expect begins_on(tab, "Thursday")
 }
 
 fn take_four_weeks(tab: BrowserTab) {
