@@ -6,6 +6,7 @@ import ./quarrels { Quarrel }
 // Whether a game can take this long to turn the quarrel kind.
 pub fn is_possible_result(quarrel: Quarrel, weeks: Int) -> Bool {
   claim if result { 2 <= quarrel.par <= weeks <= 11 }
+  claim if weeks == quarrel.par { result }
 
   quarrel.par <= weeks < quarrel.circle().harm()
 }

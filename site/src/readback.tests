@@ -69,6 +69,7 @@ pub fn expect_comic(tab: BrowserTab, model: Model) {
   expect captions.size == 6 and captions[0].starts_with("It all began on ")
   for place, panel in panels { expect_caption(captions[place], panel) }
 
+  expect (tab.attribute(css(".dial"), "aria-label") else "").ends_with(people[model.first])
   expect tab.texts(css(".rider .name"))
     == List.filled_by(6, who => "{(who - model.first).floor_mod(6) + 1}. {people[who]}")
 }
@@ -107,18 +108,19 @@ fn expect_notebook(tab: BrowserTab, model: Model) {
 }
 
 table face_for(stamp: Str) -> Str {
-  "Attack" => "wicked"
-  "Revenge" => "furious"
+  "Attack"   => "wicked"
+  "Revenge"  => "furious"
   "Patience" => "serene"
-  else => "happy"
+  else       => "happy"
 }
 
 // The selector of a neighbor's face, in a mood.
-fn face(who: Int, mood: Str) -> Text { ".face[data-who={people[who].lower_ascii()}][data-mood={mood}]" }
+fn face(who: Int, mood: Str) -> Text {
+  ".face[data-who={people[who].lower_ascii()}][data-mood={mood}]"
+}
 
 // The pictures take many questions to read, so generated sessions leave them out.
 pub fn expect_pictures(tab: BrowserTab, model: Model) {
-  expect (tab.attribute(css(".dial"), "aria-label") else "").ends_with(people[model.first])
   for place, panel in model.panels() {
     (doer, reading) = (face(panel.doer, face_for(panel.stamp)), panel.stamp.lower_ascii())
     frame = ".panel.reads-{reading}:nth-child({place + 1})"
@@ -164,7 +166,8 @@ pub fn expect_last_page(tab: BrowserTab, model: Model) {
   for index, story in past {
     expect recaps[index].starts_with("In week {index + 1} ")
     expect named_in(recaps[index]) == [story.first] + story.promised
-    expect tab.count(css(".epilogue li:nth-child({index + 1}) {face(story.first, "sheepish")}")) == 1
+    expect tab.count(css(".epilogue li:nth-child({index + 1}) {face(story.first, "sheepish")}"))
+      == 1
   }
 
   par = pars[model.quarrel]
