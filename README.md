@@ -32,24 +32,44 @@ The spec leaves these open, and this is what the page decides:
 - **When does a deed change?** When the week passes. If it changed at the door, the last quarreler would always have all the blame, and the circle could never turn kind.
 - **How many versions can be carried?** Any number can be tried, but once one wins a promise, it's the only one for that week.
 - **When does it end?** The circle turns kind when all six deeds are kind, and breaks when just one neighbor still does harm.
+- **What if the saved progress has been edited?** Moves that the rules refuse change nothing, and Undo skips them. A best result that no game can have earns no medal, and the next real one replaces it. If the text can't be read, the page starts afresh.
 
 ## What's proved
 
 These hold for every circle and every beginning, in calls that return.
 
-- A telling's six scenes are the current deeds, once each and in order, from the chosen beginning.
-- A deed reads as revenge or patience only if its doer was harmed in an earlier scene, and never as an attack if they were. A kind deed never reads as an attack or as revenge.
-- A neighbor agrees to soften exactly when they look unprovoked and somebody else does too. If they alone look unprovoked, they reject the version.
-- All of a week's promises come from one version, and a second knock wins nothing more. When the week passes, those who promised soften by exactly one step, and no other deed changes.
-- When an ending is declared, no version shows revenge or would soften anybody. If it's the kind one, every version shows six kindnesses.
+- **The telling.** Its six scenes are the current deeds, once each and in order, from the chosen beginning.
+- **How a deed reads.** If its doer was harmed in an earlier scene, it's patience when it's milder than the first such harm, and revenge when it isn't. Otherwise it's an attack, or a kindness if it's kind. In the four quarrels, each neighbor is the target of just one other, so the first harm is the only one.
+- **The blame.** A version blames exactly those whom it shows attacking, and always somebody until the circle is kind.
+- **The doors.** A neighbor agrees to soften exactly when they look unprovoked and somebody else does too. If they alone look unprovoked, they reject the version. The rest are already kind, or else were provoked and feel justified. Wording a reply never panics.
+- **A week.** All of its promises come from one version, and a second knock wins nothing more. When it passes, those who promised soften by exactly one step, and no other deed changes.
+- **The past.** A week passes only if it won a promise, and is then recorded just as it was. Each week begins with the circle that the last one left.
+- **The endings.** One is declared exactly when at most one neighbor does harm, and a broken circle names that neighbor. No version then shows revenge or would soften anybody. If it's the kind ending, every version shows six kindnesses.
+- **The hints' search.** The week that it suggests can be played, and leads to a kind circle in the number of weeks that it gives. No way is quicker, even one that begins with a kindness. It gives up only if there's no way.
+
+These hold for the four quarrels, whatever moves and results have been saved.
+
+- **Par.** No game turns a quarrel kind in fewer weeks than its par. That proof doesn't use the search.
+- **Saved moves.** A game is always one that the rules allow from its quarrel's opening, and each promise in it comes from a saved knock at that door with that version. A new move does what the rules say, and is saved only if it changed the game.
+- **Undo and starting over.** Undo goes back by exactly one move, and starting over goes back to the opening. Neither changes a medal or another quarrel, and a move doesn't change another quarrel.
+- **Medals.** The move that turns a circle kind records its weeks, unless the medal is already better, and no other move changes a medal. None shows fewer weeks than par, or more than 11. A saved result that's possible is believed.
+
+### Where the proofs stop
+
+- They end at the values that the rules give the page. They say nothing of what a view draws, which handler calls which rule, or how progress is written to the browser and read back.
+- They're about the Stet source, and not the JavaScript that it's built into, which has been wrong once (see the end of this page). The page tests run that JavaScript.
+- That the search ends isn't proved. The tests run it from every circle of every quarrel.
 
 ## What's only tested
 
-- All that's drawn and written, and that the wheel, the doors and the keys give the rules the right beginning and door. Generated sessions on the page are compared with a plain model.
-- Whether a provoked deed is revenge or patience, and that an ending is declared as soon as it's due.
-- Saving, Undo, medals and two tabs at once.
-- The hints, and each quarrel's fewest weeks, which is checked against the search that gives the hints.
+- All that's drawn and written, and that the wheel, the doors and the keys give the rules the right beginning and door. Generated sessions in all four quarrels, with Undo, reloads, starting over and changes of quarrel, are compared with a plain model. That covers whom the captions, the blame, the replies, the advice and the last page name, and the stamps, habits, week, score and medals. Eight whole games also compare the faces in the pictures.
+- That the comic shows the version on which the week's promises were made. This is a `tested claim`, which is checked after each event in the page tests.
+- That each par can be reached. A test plays each quarrel in that many weeks.
+- The hints' words, by following them to the end of each quarrel.
+- Saving and loading, a browser that can't save, and two tabs at once. If two tabs save within a few milliseconds, one change may be lost.
 - That you're never stuck: in each quarrel, every one of the 729 circles that hasn't broken can still be turned kind.
+
+No rule of the game rests on a check at run time. Some sums and indexes keep the compiler's guards, and the wheel panics on an angle that isn't finite.
 
 ## The code
 
@@ -58,11 +78,14 @@ It's in site/src, where tests and styles sit beside the file that they're for.
 | Part | Files |
 |-|-|
 | Rules | neighbors, circle, telling, verdict, mediation |
-| Quarrels, saving and hints | quarrels, casefile, planner, hint |
+| Quarrels, saving and hints | quarrels, par, casefile, planner, hint |
 | Words | captions, replies |
 | State and keys | game, commands |
 | Views | app, shelf, wheel, blame, comic, street, notebook, epilogue, help, icon_button |
 | Drawings | faces, picture, props, house, wheel_face, dial |
+| Generated sessions (.tests) | sessions, model, readback |
+
+The search's lemmas are in site/src/proofs. The longest proofs are saved in proofs/found, and after a change to a quarrel or a rule, `stet prove --thorough` finds them again.
 
 The page uses Stet's look, icons, dialogs, tabs, tooltips and shortcuts. It leaves out extra/undo, because a saved game is already a list of moves, and dropping the last one works after a reload too. It leaves out toasts, because a reply belongs over the door that it came from, and should stay until it's been read.
 
