@@ -1,6 +1,10 @@
 // What becomes of saved progress when it isn't what this tab last saw.
-import test_tabs { open_tab }
-import ./playing { knock }
+import json
+import test_tabs { BrowserTab, open_blank_tab, open_tab }
+import ./casefile { Progress }
+import ./neighbors { Neighbor }
+import ./playing { habits, knock }
+import ./quarrels { Quarrel }
 
 with test_tabs
 
@@ -11,4 +15,73 @@ test "Undo spares a quarrel that another tab has only just opened" {
   tab.store(:local, "progress", newest, is_heard: false)
   tab.click("Undo")
   expect tab.is_visible("Week 2") and tab.stored(:local, "progress") == newest
+}
+
+// Each game has a promise to keep and another to win at Edie's door, unless it's over.
+type Stage = first_week | second_week | other_quarrel | over
+type Press = knock | end_week | undo | start_over | try_again
+
+fn progress_at(stage: Stage) -> Progress {
+  var progress = Progress()
+  if stage == :other_quarrel { progress.open(Quarrel.bad_blood) }
+  progress.add(:knock(:agnes, :agnes))
+  if stage == :second_week {
+    progress.add(:end_week)
+    progress.add(:knock(:agnes, :boris))
+  } else if stage == :over {
+    finish_week(edit progress, :agnes, [:boris, :edie])
+    finish_week(edit progress, :fitz, [:fitz, :boris, :cleo])
+    finish_week(edit progress, :dev, [:dev, :fitz])
+  }
+
+  progress
+}
+
+fn finish_week(edit progress: Progress, start: Neighbor, doors: [Neighbor]) {
+  for door in doors { progress.add(:knock(start, door)) }
+  progress.add(:end_week)
+}
+
+fn open_with(saved: Str) -> BrowserTab {
+  tab = open_blank_tab()
+  tab.store(:local, "progress", saved)
+  tab.visit("/")
+  tab
+}
+
+table is_offered(press: Press, stage: Stage) -> Bool {
+  :undo or :start_over | _     => true
+  :try_again           | :over => true
+  :try_again           | _     => false
+  _                    | :over => false
+  _                    | _     => true
+}
+
+fn make_press(tab: BrowserTab, press: Press) {
+  match press {
+    :knock => knock(tab, "Edie")
+    :end_week => tab.click("Let the week pass")
+    :undo => tab.click("Undo")
+    :start_over => for label in ["Start over", "Back to week 1"] { tab.click(label) }
+    :try_again => for label in ["Read the last page", "Try it again"] { tab.click(label) }
+  }
+}
+
+test "a press changes the saved game exactly when that's the game on the screen" {
+  set_time_limit(120s)
+  shown = Stage.all[each(0..Stage.all.size)]
+  newest = Stage.all[each(0..Stage.all.size)]
+  press = Press.all[each(0..Press.all.size)]
+  if not is_offered(press, shown) { return }
+
+  tab = open_with(json.encode(progress_at(shown)))
+  saved = json.encode(progress_at(newest))
+  tab.store(:local, "progress", saved, is_heard: false)
+  make_press(tab, press)
+  expect (tab.stored(:local, "progress") != saved) == (shown == newest)
+
+  // Either way, the page now shows what's saved.
+  now = habits(tab)
+  tab.reload()
+  expect habits(tab) == now
 }
