@@ -66,15 +66,22 @@ pub fn toggle_hint() { @wants_hint = not @wants_hint }
 
 pub fn undo() {
   stay_put()
-  @saved.change(it => it.undo())
+  change_shown(it => it.undo())
 }
 
 pub fn start_over(chosen: Quarrel) {
   stay_put()
-  @saved.change(it => it.start_over(chosen))
+  change_shown(it => it.start_over(chosen))
 }
 
-fn record(move: Move) { @saved.change(it => it.add(move)) }
+fn record(move: Move) { change_shown(it => it.add(move)) }
+
+// A press is meant for the game on the screen. If another tab has saved something newer, the page
+// only catches up.
+fn change_shown(step: pure fn(edit Progress)) {
+  shown = copy @saved.value
+  @saved.change(it => if it == shown { step(edit it) })
+}
 
 // Keeps the wheel where it is, through a change that may free it.
 fn stay_put() {

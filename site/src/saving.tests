@@ -1,9 +1,9 @@
-// What becomes of saved progress when it isn't what this tab last saw.
+// Saved progress: what this tab last saw may not be what the browser holds.
 import json
 import test_tabs { BrowserTab, open_blank_tab, open_tab }
 import ./casefile { Progress }
 import ./neighbors { Neighbor }
-import ./playing { habits, knock }
+import ./playing { habits, knock, play_week }
 import ./quarrels { Quarrel }
 
 with test_tabs
@@ -84,4 +84,24 @@ test "a press changes the saved game exactly when that's the game on the screen"
   now = habits(tab)
   tab.reload()
   expect habits(tab) == now
+}
+
+test "weeks that couldn't be saved are saved with the next move, once there's room" {
+  tab = open_tab("/")
+  play_week(tab, "Monday", ["Agnes"])
+  tab.set_storage_full(true)
+  play_week(tab, "Monday", ["Boris"])
+  tab.set_storage_full(false)
+  knock(tab, "Edie")
+  tab.reload()
+  expect habits(tab) == "kind, petty, petty, petty, petty → kind, cruel"
+}
+
+test "text that can't be read is set aside, and a new game can be played" {
+  unreadable = `{"quarrel":"a_fifth","casefiles":{"usual_week":{"best_weeks":3}}}`
+  tab = open_with(unreadable)
+  knock(tab, "Agnes")
+  tab.reload()
+  expect habits(tab) == "petty → kind, cruel, petty, petty, petty, cruel"
+  expect tab.stored(:local, "progress.unread") == unreadable
 }
