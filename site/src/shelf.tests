@@ -63,6 +63,12 @@ test "a saved result earns a medal only if a game can really take that long" {
   expect tab.attribute(css(".medal"), "aria-label") == "Kind in 7 weeks"
 }
 
+test "a medal's weeks can be read without a mouse" {
+  tab = open_tab("/")
+  save_best(tab, 5)
+  expect tab.has_text(css("main"), "5 weeks")
+}
+
 test "a real result replaces an impossible one" {
   tab = open_tab("/")
   save_best(tab, -5)
