@@ -13,6 +13,6 @@ p { margin: 0; font: 1.02rem/1.25 var(--font-story); }
 
 header { display: flex; flex-wrap: wrap; align-items: baseline; justify-content: space-between; }
 small { color: inherit; font-size: 0.8rem; }
-.advice { flex: 1; }
+.advice { flex: 1; min-height: 3lh; }
 .actions { display: flex; flex-wrap: wrap; gap: 8px; margin-top: 4px; }
 .actions .primary { flex: 1; }

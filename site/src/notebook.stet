@@ -6,6 +6,7 @@ import ./epilogue { Moral, headline }
 import ./game
 import ./hint { hint }
 import ./icon_button { IconButton }
+import ./shelf { medal_title }
 
 pub view Notebook() {
   <section class="notebook" aria-label="This week">
@@ -22,6 +23,9 @@ pub view Notebook() {
       }
     </header>
     <p class="advice"><Advice/></p>
+    if game.best_weeks(game.quarrel) is some(weeks) {
+      <small>"Your medal: {medal_title(weeks, weeks == game.quarrel.par)}"</small>
+    }
     <div class="actions">
       if game.ending is none {
         <button class="primary" disabled={not game.is_settled} on.click={game.end_week()}>

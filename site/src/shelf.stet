@@ -22,8 +22,12 @@ pub view Shelf() {
   </tabs.Tabs>
 }
 
+pub fn medal_title(weeks: Int, is_par: Bool) -> Text {
+  if is_par { "Kind in a perfect {weeks} weeks" } else { "Kind in {weeks} weeks" }
+}
+
 view Medal(weeks: Int, is_par: Bool) {
-  live title = if is_par { "Kind in a perfect {weeks} weeks" } else { "Kind in {weeks} weeks" }
+  live title = medal_title(weeks, is_par)
 
   <span class="medal" class.perfect={is_par} role="img" aria-label={@title} data-tip={@title}>
     <Icon name={if is_par { icons.star } else { icons.heart }}/>
