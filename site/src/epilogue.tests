@@ -1,5 +1,5 @@
 import test_tabs { css, open_tab }
-import ./playing { knock, play_two_weeks, play_week }
+import ./playing { knock, play_two_weeks, play_week, turn_to }
 
 with test_tabs
 
@@ -37,4 +37,13 @@ test "leaving one neighbor behind breaks the circle, after a warning, and can be
   tab.click("Undo")
   knock(tab, "Fitz")
   expect tab.has_text(css(".advice"), "That’s everyone!")
+}
+
+test "the last page doesn't accuse someone whose kindness began the version" {
+  tab = open_tab("/")
+  play_two_weeks(tab)
+  turn_to(tab, "Monday")
+  expect tab.texts(css(".blame p")) == ["This version blames Dev and Fitz."]
+  play_week(tab, "Monday", ["Fitz", "Dev"])
+  expect tab.texts(css(".epilogue li"))[2] == "In week 3 you said Dev did. Fitz and Dev softened."
 }
