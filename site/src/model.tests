@@ -5,7 +5,7 @@ const victims = [[2, 3, 5, 0, 1, 4], [2, 5, 1, 0, 3, 4], [1, 3, 0, 5, 2, 4], [1,
 const openings = [[1, 2, 1, 1, 1, 2], [1, 2, 1, 2, 2, 1], [2, 2, 2, 1, 1, 1], [2, 2, 2, 1, 2, 2]]
 pub const pars = [3, 2, 3, 4]
 
-pub data Story { first: Int = 0, promised: List<Int> = [] }
+pub data Story { first: Int = 0, accused: Int = 0, promised: List<Int> = [] }
 pub data Game { harms: [Int; 6], story: Story = Story {}, past: List<Story> = [] }
 pub data Panel { doer: Int, victim: Int, harm: Int, culprit: Int?, stamp: Text }
 
@@ -56,6 +56,7 @@ pub fn Model.knock(edit self, door: Int) {
   var game = @game()
   if game.story.promised.has(door) or not @attackers().has(door) or @attackers().size < 2 { return }
   game.story.first = @first
+  game.story.accused = @panels().filter(panel => panel.stamp == "Attack")[0].doer
   game.story.promised.push(door)
   @histories[@quarrel].push(game)
 }

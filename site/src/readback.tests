@@ -165,8 +165,8 @@ pub fn expect_last_page(tab: BrowserTab, model: Model) {
   expect recaps.size == past.size
   for index, story in past {
     expect recaps[index].starts_with("In week {index + 1} ")
-    expect named_in(recaps[index]) == [story.first] + story.promised
-    expect tab.count(css(".epilogue li:nth-child({index + 1}) {face(story.first, "sheepish")}"))
+    expect named_in(recaps[index]) == [story.accused] + story.promised
+    expect tab.count(css(".epilogue li:nth-child({index + 1}) {face(story.accused, "sheepish")}"))
       == 1
   }
 
