@@ -6,6 +6,7 @@ import ./faces { Arm, Cameo, Emblem, Figure }
 import ./game
 import ./mediation { Week }
 import ./neighbors { Neighbor }
+import ./verdict { first_blamed }
 
 pub table headline(ending: Ending) -> Str {
   :kind      => "The circle turns kind"
@@ -81,11 +82,13 @@ view GroupPortrait(ending: Ending) {
 }
 
 view Recap(number: Int, week: Week) {
+  accused = first_blamed(week.version) else panic("only the blamed promise, and somebody did")
+
   <li>
-    <Cameo who={week.version.start} mood={:sheepish}/>
+    <Cameo who={accused} mood={:sheepish}/>
     <span>
       "In week {number} you said "
-      <b>{week.version.start.title}</b>
+      <b>{accused.title}</b>
       " did. {names(week.promised)} softened."
     </span>
   </li>

@@ -20,6 +20,18 @@ pub fn blamed(version: Telling) -> List<Neighbor> {
   Neighbor.all.filter(neighbor => is_blamed(version, neighbor))
 }
 
+// Who started it, according to this version. That isn't who comes first, if it opens on a kindness.
+pub fn first_blamed(version: Telling) -> Neighbor? {
+  claim (result is none) == blamed(version).is_empty()
+  claim if result is some(who) {
+    looks_unprovoked(version, who) and every other: Neighbor {
+      if version.place(other) < version.place(who) { not does_harm(version.circle, other) }
+    }
+  }
+
+  blamed(version).min_by(who => version.place(who))
+}
+
 pub fn hear(version: Telling, listener: Neighbor) -> Verdict {
   spec shares_blame = any other: Neighbor { other != listener and looks_unprovoked(version, other) }
   claim (result == :softens) == (looks_unprovoked(version, listener) and shares_blame)
