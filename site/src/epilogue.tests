@@ -1,4 +1,4 @@
-import test_tabs { css, open_tab }
+import test_tabs { css, open_tab, wait }
 import ./playing { knock, play_two_weeks, play_week, turn_to }
 
 with test_tabs
@@ -46,4 +46,13 @@ test "the last page doesn't accuse someone whose kindness began the version" {
   expect tab.texts(css(".blame p")) == ["This version blames Dev and Fitz."]
   play_week(tab, "Monday", ["Fitz", "Dev"])
   expect tab.texts(css(".epilogue li"))[2] == "In week 3 you said Dev did. Fitz and Dev softened."
+}
+
+test "the last page opens at its headline on a phone that's held sideways" {
+  tab = open_tab("/")
+  tab.resize(740, 340)
+  play_two_weeks(tab)
+  play_week(tab, "Saturday", ["Dev", "Fitz"])
+  wait(1s)
+  expect tab.bounding_box(css(".epilogue h2")).y >= 0.0
 }
