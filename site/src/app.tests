@@ -1,7 +1,8 @@
 import json
 import test_tabs { css, open_tab, wait }
-import ./casefile { Casefile }
-import ./playing { begins_on, habits }
+import ./casefile { Casefile, Progress }
+import ./neighbors { Neighbor }
+import ./playing { begins_on, habits, open_with }
 import ./quarrels { Quarrel }
 
 with test_tabs
@@ -49,4 +50,32 @@ test "whatever a tooltip says is on a button, or is written out for the keyboard
   expect tab.count(out_of_reach) == 1
   tip = tab.attribute(out_of_reach, "data-tip") else panic("it was found by that attribute")
   expect tip.contains("{weeks} weeks") and tab.has_text(css("main"), tip)
+}
+
+// Wins one promise a week until the circle breaks, which makes for a long last page.
+fn slow_game() -> Progress {
+  var progress = Progress()
+  progress.open(:long_grudge)
+  while progress.talks().circle().ending() is none {
+    for who in Neighbor.all {
+      progress.add(:knock(who, who))
+      progress.add(:end_week)
+    }
+  }
+
+  progress
+}
+
+test "every dialog opens with its heading in sight, however short the window" {
+  set_time_limit(120s)
+  (width, height) = each((1366, 650), (340, 560), (740, 340))
+  tab = open_with(json.encode(slow_game()))
+  tab.resize(width, height)
+  for button in ["How to play", "Start over", "Read the last page"] {
+    tab.click(button)
+    wait(1s)
+    (frame, heading) = (tab.bounding_box(css("dialog")), tab.bounding_box(css("dialog h2")))
+    expect 0.0 <= frame.y <= heading.y and heading.y + heading.height <= F64(height)
+    tab.press("escape")
+  }
 }

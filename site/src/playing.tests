@@ -1,5 +1,12 @@
 // Steps that the page tests share.
-import test_tabs { BrowserTab, css }
+import test_tabs { BrowserTab, css, open_blank_tab }
+
+pub fn open_with(saved: Str) -> BrowserTab {
+  tab = open_blank_tab()
+  tab.store(:local, "progress", saved)
+  tab.visit("/")
+  tab
+}
 
 pub fn begins_on(tab: BrowserTab, day: Str) -> Bool {
   tab.texts(css(".caption"))[0].starts_with("It all began on {day},")

@@ -1,9 +1,9 @@
 // Saved progress: what this tab last saw may not be what the browser holds.
 import json
-import test_tabs { BrowserTab, open_blank_tab, open_tab }
+import test_tabs { BrowserTab, open_tab }
 import ./casefile { Progress }
 import ./neighbors { Neighbor }
-import ./playing { habits, knock, play_week }
+import ./playing { habits, knock, open_with, play_week }
 import ./quarrels { Quarrel }
 
 with test_tabs
@@ -40,13 +40,6 @@ fn progress_at(stage: Stage) -> Progress {
 fn finish_week(edit progress: Progress, start: Neighbor, doors: [Neighbor]) {
   for door in doors { progress.add(:knock(start, door)) }
   progress.add(:end_week)
-}
-
-fn open_with(saved: Str) -> BrowserTab {
-  tab = open_blank_tab()
-  tab.store(:local, "progress", saved)
-  tab.visit("/")
-  tab
 }
 
 table is_offered(press: Press, stage: Stage) -> Bool {
