@@ -1,6 +1,6 @@
 .epilogue { width: min(38rem, 100vw - 24px); max-width: none; }
 .stack { --gap: 12px; }
-h2 { font-size: 1.7rem; }
+h2 { font-size: 1.7rem; outline: none; }
 h3, p { margin: 0; }
 p, li { font: 1.05rem/1.3 var(--font-story); }
 

@@ -20,7 +20,8 @@ pub view Epilogue(ending: Ending) {
     on.close={game.show_epilogue(false)}
   >
     <div class="stack">
-      <h2>{headline(ending)}</h2>
+      // The focus would otherwise start on a button, and scroll a long page to its end.
+      <h2 tabindex="-1" autofocus>{headline(ending)}</h2>
       <GroupPortrait ending={ending}/>
       <p class="moral"><Moral ending={ending}/></p>
       <h3>"So who started it?"</h3>

@@ -55,4 +55,7 @@ test "the last page opens at its headline on a phone that's held sideways" {
   play_week(tab, "Saturday", ["Dev", "Fitz"])
   wait(1s)
   expect tab.bounding_box(css(".epilogue h2")).y >= 0.0
+
+  tab.press("tab")
+  expect tab.is_focused("See the street")
 }
