@@ -80,3 +80,17 @@ test "a touch that's interrupted leaves the wheel on a notch" {
   tab.cancel_touch()
   expect tab.count(css(".held")) == 0 and begins_on(tab, "Tuesday")
 }
+
+fn wobbly_tap(tab: BrowserTab, across: F64, down: F64) {
+  tab.point_at(css(".dial"), across + 2.0, down + 2.0)
+  tab.pointer_down()
+  tab.point_at(css(".dial"), across - 2.0, down - 2.0)
+  tab.pointer_up()
+}
+
+test "an unsteady tap on the very middle, or a tap beside the wheel, does nothing" {
+  (across, down) = each((0.0, 0.0), (200.0, 200.0))
+  tab = open_tab("/")
+  wobbly_tap(tab, across, down)
+  expect begins_on(tab, "Monday")
+}
