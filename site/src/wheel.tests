@@ -1,4 +1,5 @@
 import test_tabs { BrowserTab, css, open_blank_tab, open_tab }
+import ./neighbors { Neighbor }
 import ./playing { begins_on }
 
 with test_tabs
@@ -93,4 +94,20 @@ test "an unsteady tap on the very middle, or a tap beside the wheel, does nothin
   tab = open_tab("/")
   wobbly_tap(tab, across, down)
   expect begins_on(tab, "Monday")
+}
+
+test "wherever a tap lands, it begins with the face that's there, or else changes nothing" {
+  set_time_limit(120s)
+  tab = open_tab("/")
+  var first = 0
+
+  // The faces lie between 100 and 190 from the middle, and the picture ends 210 across.
+  for radius in [1.0, 5.0, 20.0, 45.0, 90.0, 115.0, 180.0, 205.0] {
+    for seat in 0..6 {
+      radians = (F64(seat) * 60.0 + 15.0) / 57.3
+      wobbly_tap(tab, radius * radians.sin(), -radius * radians.cos())
+      if 100.0 < radius < 190.0 { first = (first + seat) % 6 }
+      expect begins_on(tab, Neighbor.all[first].day)
+    }
+  }
 }
