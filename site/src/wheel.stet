@@ -9,10 +9,14 @@ const tap_degrees = 6.0
 // Once the week's version is settled, the wheel only gives this much.
 const slack_degrees = 5.0
 
-// How far the arrows in the middle reach, as a share of the picture's width.
+// The faces lie between these distances from the middle, which are shares of the picture's width.
 const hub_radius = 0.25
+const rim_radius = 0.46
 
-data Grip { pointer: Int, pointer_angle: F64, rotation: F64, traveled: F64 = 0.0 }
+// Closer in than this, the least slip is a large angle, so the pointer has no hold on the wheel.
+const axle_radius = 0.1
+
+data Grip { pointer: Int, pointer_angle: F64?, rotation: F64, traveled: F64 = 0.0 }
 
 pub view Wheel() {
   var grip: Grip? = none
@@ -32,7 +36,11 @@ pub view Wheel() {
   fn drag(move: PointerEvent) {
     held = @grip else return
     if held.pointer != move.id { return }
-    turn = turn_between(held.pointer_angle, pointer_angle(move))
+    turn = match (held.pointer_angle, pointer_angle(move)) {
+      (some(from), some(to)) => turn_between(from, to)
+      else => 0.0
+    }
+
     @grip = Grip {
       pointer: move.id,
       pointer_angle: pointer_angle(move),
@@ -46,8 +54,10 @@ pub view Wheel() {
   fn let_go(release: PointerEvent) {
     held = @grip else return
     if held.pointer != release.id { return }
-    if held.traveled < tap_degrees and is_on_rim(release) {
-      game.turn_by(to_notches(pointer_angle(release)))
+    if held.traveled < tap_degrees
+        and is_on_rim(release)
+        and pointer_angle(release) is some(angle) {
+      game.turn_by(to_notches(angle))
     }
 
     @grip = none
@@ -72,11 +82,16 @@ pub view Wheel() {
   </svg>
 }
 
-fn pointer_angle(pointer: PointerEvent) -> F64 {
+fn pointer_angle(pointer: PointerEvent) -> F64? {
+  if reach(pointer) < axle_radius * pointer.width { return none }
   angle_of(pointer.x - pointer.width / 2.0, pointer.y - pointer.height / 2.0)
 }
 
 fn is_on_rim(pointer: PointerEvent) -> Bool {
+  hub_radius * pointer.width < reach(pointer) < rim_radius * pointer.width
+}
+
+// How far the pointer is from the middle, in pixels.
+fn reach(pointer: PointerEvent) -> F64 {
   (pointer.x - pointer.width / 2.0).hypot(pointer.y - pointer.height / 2.0)
-    > hub_radius * pointer.width
 }
