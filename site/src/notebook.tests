@@ -27,3 +27,10 @@ test "the hint says to undo a knock that would strand someone, and goes when the
   tab.click("Undo")
   expect tab.has_text(css(".advice"), "call on Fitz. You can be done in week 4.")
 }
+
+test "W leaves the hint up if the week can't pass" {
+  tab = open_tab("/")
+  tab.click("Hint")
+  tab.press("w")
+  expect tab.has_text(css(".advice"), "Hint:")
+}
