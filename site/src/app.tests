@@ -79,3 +79,16 @@ test "every dialog opens with its heading in sight, however short the window" {
     tab.press("escape")
   }
 }
+
+test "a key changes the page exactly when its button is enabled" {
+  (key, button) = each(("w", "Let the week pass"), ("u", "Undo"))
+  tab = open_tab("/")
+  for earlier in each("", "a", "aw", "au").chars { tab.press("{earlier}") }
+
+  // Fitz is provoked in all of these, so his reply is all that the knock leaves.
+  tab.click("Hint")
+  tab.press("f")
+  (before, is_enabled) = (tab.screen(), tab.is_enabled(button))
+  tab.press(key)
+  expect (tab.screen() != before) == is_enabled
+}
