@@ -2,7 +2,7 @@ import json
 import test_tabs { css, open_tab, wait }
 import ./casefile { Casefile, Progress }
 import ./neighbors { Neighbor }
-import ./playing { begins_on, habits, open_with }
+import ./playing { begins_on, habits, knock, open_with }
 import ./quarrels { Quarrel }
 
 with test_tabs
@@ -87,7 +87,7 @@ test "a key changes the page exactly when its button is enabled" {
 
   // Fitz is provoked in all of these, so his reply is all that the knock leaves.
   tab.click("Hint")
-  tab.press("f")
+  knock(tab, "Fitz")
   (before, is_enabled) = (tab.screen(), tab.is_enabled(button))
   tab.press(key)
   expect (tab.screen() != before) == is_enabled
