@@ -54,9 +54,12 @@ pub fn knock(door: Neighbor) {
 }
 
 pub fn end_week() {
-  stay_put()
-  record(:end_week)
-  @wants_hint = false
+  if @is_settled {
+    stay_put()
+    record(:end_week)
+    @wants_hint = false
+  }
+
   show_epilogue(@ending is not none)
 }
 
@@ -65,6 +68,7 @@ pub fn show_epilogue(is_open: Bool) { @is_epilogue_open = is_open }
 pub fn toggle_hint() { @wants_hint = not @wants_hint }
 
 pub fn undo() {
+  if not @has_begun { return }
   stay_put()
   change_shown(it => it.undo())
 }
