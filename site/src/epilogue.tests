@@ -59,3 +59,13 @@ test "the last page opens at its headline on a phone that's held sideways" {
   tab.press("tab")
   expect tab.is_focused("See the street")
 }
+
+test "a last page that was left doesn't come back by itself" {
+  (first, second) = (open_tab("/"), open_tab("/"))
+  play_two_weeks(first)
+  play_week(first, "Saturday", ["Dev", "Fitz"])
+  first.click("Try it again")
+  play_two_weeks(second)
+  play_week(second, "Saturday", ["Dev"])
+  expect second.count(css(".epilogue")) == 1 and first.count(css(".epilogue")) == 0
+}
