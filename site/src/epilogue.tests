@@ -69,3 +69,12 @@ test "a last page that was left doesn't come back by itself" {
   play_week(second, "Saturday", ["Dev"])
   expect second.count(css(".epilogue")) == 1 and first.count(css(".epilogue")) == 0
 }
+
+test "the last page closes for good when another tab takes its ending away" {
+  (first, second) = (open_tab("/"), open_tab("/"))
+  play_two_weeks(first)
+  play_week(first, "Saturday", ["Dev", "Fitz"])
+  second.click("3. Bad Blood")
+  second.click("1. The Usual Week")
+  expect first.count(css(".epilogue")) == 0 and first.is_visible("Read the last page")
+}

@@ -30,6 +30,9 @@ pub live version = Telling { circle: @talks.circle(), start: start_at(@notch) }
 // The comic shows the version that the week's promises were made on.
 tested claim if @is_settled { @version == @talks.week.version }
 
+// A last page is never left waiting, to open on some later ending that nobody asked to read.
+tested claim if @is_epilogue_open { @ending is not none }
+
 pub fn best_weeks(of: Quarrel) -> Int? { @saved.value.best_weeks(of) }
 
 pub fn open_quarrel(chosen: Quarrel) {
