@@ -75,6 +75,6 @@ test "the last page closes for good when another tab takes its ending away" {
   play_two_weeks(first)
   play_week(first, "Saturday", ["Dev", "Fitz"])
   second.click("3. Bad Blood")
-  second.click("1. The Usual Week")
+  second.click("1. The Usual Week Kind in a perfect 3 weeks")
   expect first.count(css(".epilogue")) == 0 and first.is_visible("Read the last page")
 }

@@ -9,7 +9,7 @@ import ./telling { Telling }
 
 pub data Visit { door: Neighbor, words: Text }
 
-live saved = storage.slot("progress", Progress(), on.outside_change: leave_doorstep())
+live saved = storage.slot("progress", Progress(), on.outside_change: put_away())
 pub live quarrel = @saved.value.quarrel
 pub live talks = @saved.value.talks()
 pub live has_begun = @talks.has_begun()
@@ -38,7 +38,6 @@ pub fn best_weeks(of: Quarrel) -> Int? { @saved.value.best_weeks(of) }
 pub fn open_quarrel(chosen: Quarrel) {
   stay_put()
   @wants_hint = false
-  show_epilogue(false)
   @saved.change(it => it.open(chosen))
 }
 
@@ -92,8 +91,14 @@ fn change_shown(step: pure fn(edit Progress)) {
 
 // Keeps the wheel where it is, through a change that may free it.
 fn stay_put() {
-  leave_doorstep()
+  put_away()
   @chosen_notch = @notch
+}
+
+// A reply and a last page belong to the game as it was.
+fn put_away() {
+  leave_doorstep()
+  show_epilogue(false)
 }
 
 fn leave_doorstep() {
