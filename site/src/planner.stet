@@ -22,6 +22,8 @@ pub fn Planner.new() -> Planner { Planner { known: Map() } }
 // The best way to go on from a week that may have begun. It's none if every way breaks the circle.
 pub fn Planner.plan(edit self, so_far: Week) -> Plan? {
   proved require is_fair(so_far)
+  decreases (so_far.version.circle.harm(), 0)
+  claim terminates
 
   // The plan can be played, and takes as long as it says.
   claim if result is some(plan) {
@@ -52,6 +54,7 @@ pub fn Planner.plan(edit self, so_far: Week) -> Plan? {
 }
 
 fn Planner.weeks_needed(edit self, circle: Circle) -> Int {
+  decreases (circle.harm(), 1)
   claim is_fewest(circle, result)
 
   if circle.ending() is some(:kind) { return 0 }
