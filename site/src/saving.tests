@@ -1,6 +1,6 @@
 // Saved progress: what this tab last saw may not be what the browser holds.
 import json
-import test_tabs { BrowserTab, open_tab }
+import test_tabs { BrowserTab, css, open_tab }
 import ./casefile { Progress }
 import ./neighbors { Neighbor }
 import ./playing { habits, knock, open_with, play_week }
@@ -97,4 +97,27 @@ test "text that can't be read is set aside, and a new game can be played" {
   tab.reload()
   expect habits(tab) == "petty → kind, cruel, petty, petty, petty, cruel"
   expect tab.stored(:local, "progress.unread") == unreadable
+}
+
+// Players have text like this. Casefiles are kept under the quarrels' names, which the check of
+// saved types doesn't follow, so don't change it to suit the code.
+const real_save = """
+  \{"quarrel":"long_grudge","casefiles":\{
+  "usual_week":\{"moves":[\{"knock":["agnes","agnes"]\},"end_week"],"best_weeks":7\},
+  "short_fuses":\{"moves":[\{"knock":["agnes","boris"]\}],"best_weeks":2\},
+  "bad_blood":\{"moves":[\{"knock":["boris","cleo"]\},"end_week"],"best_weeks":8\},
+  "long_grudge":\{"moves":[\{"knock":["edie","edie"]\},"end_week",\{"knock":["fitz","fitz"]\}],"best_weeks":10\}\}\}
+  """
+
+test "a real save opens with each quarrel's game and medal" {
+  tab = open_with(real_save)
+  for (expected, medal) in [
+    ("cruel, cruel, cruel, petty, petty, cruel → petty", "Kind in 10 weeks"),
+    ("kind, cruel, petty, petty, petty, cruel", "Kind in 7 weeks"),
+    ("petty, cruel → petty, petty, cruel, cruel, petty", "Kind in a perfect 2 weeks"),
+    ("cruel, cruel, petty, petty, petty, petty", "Kind in 8 weeks"),
+  ] {
+    expect habits(tab) == expected and tab.is_visible("Your medal: {medal}")
+    tab.press_in(css("[role=tab][aria-selected=true]"), "right")
+  }
 }
