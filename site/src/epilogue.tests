@@ -13,6 +13,7 @@ test "the circle turns kind, and the last page lists the versions that were told
     "In week 2 you said Fitz did. Fitz, Boris and Cleo softened.",
     "In week 3 you said Dev did. Dev and Fitz softened.",
   ]
+  expect tab.count(css(".portrait [data-mood=happy]")) == 6
   tab.click("See the street")
   expect tab.count(css(".stamp", text: "Kindness")) == 6
   expect tab.texts(css(".blame p")) == ["This version blames nobody."]

@@ -1,4 +1,5 @@
 import test_tabs { css, open_tab }
+import ./neighbors { Neighbor }
 import ./playing { begins_on, habits, knock, play_week, turn_to }
 
 with test_tabs
@@ -47,4 +48,18 @@ test "a version that's been believed can't be changed until the week has passed"
   tab.click("Let the week pass")
   expect begins_on(tab, "Monday")
   turn_to(tab, "Tuesday")
+}
+
+test "whoever is called on comes to the door, and so does everyone who has promised" {
+  tab = open_tab("/")
+  var promised = List<Neighbor>()
+  for who in Neighbor.all {
+    knock(tab, who.title)
+    for other in Neighbor.all {
+      is_out = tab.count(css(".in-doorway .face[data-who={other.name}]")) == 1
+      expect is_out == (other == who or promised.has(other))
+    }
+
+    if who is :agnes | :boris | :edie { promised.push(who) }
+  }
 }
