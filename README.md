@@ -15,6 +15,15 @@ It's written in Stet, whose pages are experimental, and it has only been tried i
     stet prove          # proves the claims
     stet release        # writes the site to site/dist
 
+## Questions for the owner
+
+SPEC.md doesn't mention saving, and progress can still be lost in these ways. Please decide on them before a release.
+
+1. **Should a damaged save keep what can be read?** One unknown word in it, as after rolling back a fifth quarrel, starts the page afresh with no medals and no message. The old text is set aside under "progress.unread", where a player won't find it. The page could instead read each quarrel separately, and say what it lost.
+2. **Should progress outlast a crash?** A browser that's killed loses its latest saves, medals included. That was about five seconds' worth in Chromium, and can be a minute's. Stet's `:unsent` area would keep them, but existing saves would have to be moved, and a rollback wouldn't see the new ones.
+3. **Is one save for all four quarrels enough?** If two tabs save within a few milliseconds, one change is lost. A tab whose save has failed says so, and if another tab then saves, the first one's progress is never saved. A record for each quarrel would confine both to that quarrel, and needs the same move.
+4. **Should "Try it again" ask first?** It wipes a finished game at once, even a broken one that Undo could have rescued. "Start over" asks. Medals are kept either way.
+
 ## The rules
 
 From SPEC.md:
@@ -32,6 +41,8 @@ The spec leaves these open, and this is what the page decides:
 - **When does a deed change?** When the week passes. If it changed at the door, the last quarreler would always have all the blame, and the circle could never turn kind.
 - **How many versions can be carried?** Any number can be tried, but once one wins a promise, it's the only one for that week.
 - **When does it end?** The circle turns kind when all six deeds are kind, and breaks when just one neighbor still does harm.
+- **Who started it?** For each week, the last page names the first neighbor whom that version showed attacking.
+- **What about two tabs?** They share one game. If a tab hasn't yet heard of the other's save, a press that would change the game only brings it up to date.
 - **What if the saved progress has been edited?** Moves that the rules refuse change nothing, and Undo skips them. A best result that no game can have earns no medal, and the next real one replaces it. If the text can't be read, the page starts afresh.
 
 ## What's proved
@@ -40,12 +51,12 @@ These hold for every circle and every beginning, in calls that return.
 
 - **The telling.** Its six scenes are the current deeds, once each and in order, from the chosen beginning.
 - **How a deed reads.** If its doer was harmed in an earlier scene, it's patience when it's milder than the first such harm, and revenge when it isn't. Otherwise it's an attack, or a kindness if it's kind. In the four quarrels, each neighbor is the target of just one other, so the first harm is the only one.
-- **The blame.** A version blames exactly those whom it shows attacking, and always somebody until the circle is kind.
+- **The blame.** A version blames exactly those whom it shows attacking, and always somebody until the circle is kind. The one who started it is among them, and nobody does harm earlier.
 - **The doors.** A neighbor agrees to soften exactly when they look unprovoked and somebody else does too. If they alone look unprovoked, they reject the version. The rest are already kind, or else were provoked and feel justified. Wording a reply never panics.
 - **A week.** All of its promises come from one version, and a second knock wins nothing more. When it passes, those who promised soften by exactly one step, and no other deed changes.
 - **The past.** A week passes only if it won a promise, and is then recorded just as it was. Each week begins with the circle that the last one left.
 - **The endings.** One is declared exactly when at most one neighbor does harm, and a broken circle names that neighbor. No version then shows revenge or would soften anybody. If it's the kind ending, every version shows six kindnesses.
-- **The hints' search.** The week that it suggests can be played, and leads to a kind circle in the number of weeks that it gives. No way is quicker, even one that begins with a kindness. It gives up only if there's no way.
+- **The hints' search.** The week that it suggests can be played, and leads to a kind circle in the number of weeks that it gives. No way is quicker, even one that begins with a kindness. It always ends, and gives up only if there's no way.
 
 These hold for the four quarrels, whatever moves and results have been saved.
 
@@ -57,16 +68,16 @@ These hold for the four quarrels, whatever moves and results have been saved.
 ### Where the proofs stop
 
 - They end at the values that the rules give the page. They say nothing of what a view draws, which handler calls which rule, or how progress is written to the browser and read back.
-- They're about the Stet source, and not the JavaScript that it's built into, which has been wrong once (see the end of this page). The page tests run that JavaScript.
-- That the search ends isn't proved. The tests run it from every circle of every quarrel.
+- They're about the Stet source, and not the JavaScript that it's built into, which has one known fault (see the end of this page). The page tests run that JavaScript.
 
 ## What's only tested
 
 - All that's drawn and written, and that the wheel, the doors and the keys give the rules the right beginning and door. Generated sessions in all four quarrels, with Undo, reloads, starting over and changes of quarrel, are compared with a plain model. That covers whom the captions, the blame, the replies, the advice and the last page name, and the stamps, habits, week, score and medals. Eight whole games also compare the faces in the pictures.
-- That the comic shows the version on which the week's promises were made. This is a `tested claim`, which is checked after each event in the page tests.
+- That the comic shows the version on which the week's promises were made, and that the last page is only open on an ending. Each is a `tested claim`, which is checked after each event in the page tests.
 - That each par can be reached. A test plays each quarrel in that many weeks.
 - The hints' words, by following them to the end of each quarrel.
-- Saving and loading, a browser that can't save, and two tabs at once. If two tabs save within a few milliseconds, one change may be lost.
+- Saving and loading, a browser that can't save, and two tabs at once, including that a press changes only the game that's on the screen.
+- That a medal can be read without a mouse, that W and U work just when their buttons do, that a tap turns the wheel only on a face, and that dialogs open at their headings.
 - That you're never stuck: in each quarrel, every one of the 729 circles that hasn't broken can still be turned kind.
 
 No rule of the game rests on a check at run time. Some sums and indexes keep the compiler's guards, and the wheel panics on an angle that isn't finite.
@@ -84,9 +95,10 @@ It's in site/src, where tests and styles sit beside the file that they're for.
 | Views | app, shelf, wheel, blame, comic, street, notebook, epilogue, help, icon_button |
 | Drawings | faces, picture, props, house, wheel_face, dial |
 | Generated sessions (.tests) | sessions, model, readback |
+| Other tests with no code beside them | saving, and the shared steps in playing |
 
 The search's lemmas are in site/src/proofs. The longest proofs are saved in proofs/found, and after a change to a quarrel or a rule, `stet prove --thorough` finds them again.
 
 The page uses Stet's look, icons, dialogs, tabs, tooltips and shortcuts. It leaves out extra/undo, because a saved game is already a list of moves, and dropping the last one works after a reload too. It leaves out toasts, because a reply belongs over the door that it came from, and should stay until it's been read.
 
-Match an optional variant with `is some(:kind)`, and not with `==`. Stet 56's build for the browser got `ending() == some(:kind)` wrong.
+Match an optional variant with `is some(:kind)`, and not with `==`. Stet 56's build for the browser gets `ending() == some(:kind)` wrong.
