@@ -15,14 +15,10 @@ It's written in Stet, whose pages are experimental, and it has only been tried i
     stet prove          # proves the claims
     stet release        # writes the site to site/dist
 
-## Questions for the owner
+## The limits of saving
 
-SPEC.md doesn't mention saving, and progress can still be lost in these ways. Please decide on them before a release.
-
-1. **Should a damaged save keep what can be read?** One unknown word in it, as after rolling back a fifth quarrel, starts the page afresh with no medals and no message. The old text is set aside under "progress.unread", where a player won't find it. The page could instead read each quarrel separately, and say what it lost.
-2. **Should progress outlast a crash?** A browser that's killed loses its latest saves, medals included. That was about five seconds' worth in Chromium, and can be a minute's. Stet's `:unsent` area would keep them, but existing saves would have to be moved, and a rollback wouldn't see the new ones.
-3. **Is one save for all four quarrels enough?** If two tabs save within a few milliseconds, one change is lost. A tab whose save has failed says so, and if another tab then saves, the first one's progress is never saved. A record for each quarrel would confine both to that quarrel, and needs the same move.
-4. **Should "Try it again" ask first?** It wipes a finished game at once, even a broken one that Undo could have rescued. "Start over" asks. Medals are kept either way.
+- **A crash may lose the latest moves,** and a medal that they won. That was about five seconds' worth in Chromium, and can be a minute's.
+- **There's one save for all four quarrels.** If two tabs save within a few milliseconds, one change is lost, even if they're in different quarrels. A tab whose save has failed says so, and if another tab then saves, the first one's progress is never saved.
 
 ## The rules
 
