@@ -35,3 +35,8 @@ pub fn play_two_weeks(tab: BrowserTab) {
   play_week(tab, "Monday", ["Agnes", "Boris", "Edie"])
   play_week(tab, "Saturday", ["Fitz", "Boris", "Cleo"])
 }
+
+// Presses each of the keys, which have spaces between them.
+pub fn press_keys(tab: BrowserTab, keys: Str) {
+  for key in keys.words() { tab.press(key) }
+}
