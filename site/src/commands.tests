@@ -31,3 +31,27 @@ test "a held arrow goes on turning the wheel" {
   hold(tab, "right", 2)
   expect begins_on(tab, "Thursday")
 }
+
+// It tries every letter, and so will cover a shortcut that's added later.
+test "holding a key is the same as pressing it once, except for the arrows" {
+  set_time_limit(120s)
+  earlier = each("", "a b w e", "a b e w left f b c w d")
+  repeats = each(1, 5)
+  (held, pressed) = (open_tab("/", browser: "held"), open_tab("/", browser: "pressed"))
+  for tab in [held, pressed] { press_keys(tab, earlier) }
+  for key in "left right a b c d e f g h i j k l m n o p q r s t u v w x y z".words() {
+    hold(held, key, repeats)
+    presses = if key == "left" or key == "right" { 1 + repeats } else { 1 }
+    for _ in 0..presses { pressed.press(key) }
+    expect held.screen() == pressed.screen()
+    expect held.stored(:local, "progress") == pressed.stored(:local, "progress")
+  }
+}
+
+test "Enter, held on Undo, takes back one move" {
+  tab = open_tab("/")
+  press_keys(tab, "a b e")
+  tab.focus("Undo")
+  hold(tab, "enter", 5)
+  expect habits(tab) == "petty → kind, cruel → petty, petty, petty, petty, cruel"
+}
