@@ -38,6 +38,7 @@ The spec leaves these open, and this is what the page decides:
 - **How many versions can be carried?** Any number can be tried, but once one wins a promise, it's the only one for that week.
 - **When does it end?** The circle turns kind when all six deeds are kind, and breaks when just one neighbor still does harm.
 - **Who started it?** For each week, the last page names the first neighbor whom that version showed attacking.
+- **What does a held key do?** U, W or a door's key acts once, until it's let go. An arrow goes on turning the wheel.
 - **What about two tabs?** They share one game. If a tab hasn't yet heard of the other's save, a press that would change the game only brings it up to date.
 - **What if the saved progress has been edited?** Moves that the rules refuse change nothing, and Undo skips them. A best result that no game can have earns no medal, and the next real one replaces it. If the text can't be read, the page starts afresh.
 

@@ -19,7 +19,9 @@ view Page() {
 
   <main
     class="light"
-    on.keydown={if @keys.press(event, commands.all) is some(chosen) { commands.run(chosen) }}
+    on.keydown={
+      if @keys.press(event, commands.all) is some(chosen) { commands.run(chosen, event.repeat) }
+    }
   >
     <header>
       <h1>"Who Started It"</h1>

@@ -16,7 +16,9 @@ fn knock_command(door: Neighbor) -> Command<Action> {
   Command { id: Action.knock(door), label: "Call on {door.title}", keys: door.name.first_bytes(1) }
 }
 
-pub fn run(chosen: Action) {
+// A key that's held down repeats, and only the wheel goes on with it.
+pub fn run(chosen: Action, is_repeat: Bool) {
+  if is_repeat and chosen is not :turn(_) { return }
   match chosen {
     :turn(notches) => game.turn_by(notches)
     :knock(door) => game.knock(door)
