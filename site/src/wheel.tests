@@ -1,4 +1,4 @@
-import test_tabs { BrowserTab, css, open_blank_tab, open_tab }
+import test_tabs { BrowserTab, css, open_blank_tab, open_tab, wait }
 import ./neighbors { Neighbor }
 import ./playing { begins_on }
 
@@ -110,4 +110,31 @@ test "wherever a tap lands, it begins with the face that's there, or else change
       expect begins_on(tab, Neighbor.all[first].day)
     }
   }
+}
+
+test "a double click begins with the face that was clicked" {
+  (across, down, day) = each((125.0, 72.0, "Wednesday"), (0.0, 145.0, "Thursday"))
+  tab = open_tab("/")
+  tab.point_at(css(".dial"), across, down)
+  tab.double_click(css(".dial"))
+  expect begins_on(tab, day)
+}
+
+test "a second after a double click, a click on the same spot counts" {
+  tab = open_tab("/")
+  tab.point_at(css(".dial"), 125.0, 72.0)
+  tab.double_click(css(".dial"))
+  wait(1s)
+  tab.pointer_down()
+  tab.pointer_up()
+  expect begins_on(tab, "Friday")
+}
+
+test "a second finger is ignored while the first is on the wheel" {
+  tab = open_tab("/")
+  tab.finger_down(css(".dial"), 125.0, 72.0)
+  tab.finger_down(css(".dial"), -125.0, 72.0, finger: 2)
+  tab.finger_up(finger: 2)
+  tab.finger_up()
+  expect begins_on(tab, "Wednesday")
 }
