@@ -138,3 +138,76 @@ test "a second finger is ignored while the first is on the wheel" {
   tab.finger_up()
   expect begins_on(tab, "Wednesday")
 }
+
+fn click_at(tab: BrowserTab, across: F64, down: F64) {
+  tab.point_at(css(".dial"), across, down)
+  tab.pointer_down()
+  tab.pointer_up()
+}
+
+// Each run of clicks moves down the face that's two seats from the top, whoever that is by then.
+test "a tap counts unless it's within half a second and 20 pixels of the one before" {
+  set_time_limit(120s)
+  (width, pixels) = (each(340, 1280), each(0.0, 18.0, 22.0))
+  tab = open_tab("/")
+  tab.resize(width, 800)
+  step = pixels * 420.0 / tab.bounding_box(css(".dial")).width
+  var first = Neighbor.agnes
+  for gap in [30ms, 450ms, 550ms] {
+    wait(1s)
+    for tap in 0..3 {
+      click_at(tab, 125.0, 25.0 + F64(tap) * step)
+      if tap == 0 or gap > 500ms or pixels > 20.0 { first = first.after(2) }
+      expect begins_on(tab, first.day)
+      wait(gap)
+    }
+  }
+}
+
+test "a slow second click is ignored too, however long it's held" {
+  tab = open_tab("/")
+  click_at(tab, 125.0, 72.0)
+  wait(300ms)
+  tab.pointer_down()
+  wait(400ms)
+  tab.pointer_up()
+  expect begins_on(tab, "Wednesday")
+}
+
+test "a drag works straight after a tap in the same place" {
+  tab = open_tab("/")
+  click_at(tab, 125.0, 72.0)
+  tab.pointer_down()
+  tab.point_at(css(".dial"), 0.0, 145.0)
+  tab.pointer_up()
+  expect begins_on(tab, "Tuesday")
+}
+
+test "whatever a second finger does, the wheel does what the first one alone would make it" {
+  set_time_limit(120s)
+  (first_drags, second_drags) = (each(false, true), each(false, true))
+  second_stays = each(false, true)
+  tab = open_tab("/")
+  tab.finger_down(css(".dial"), 125.0, 72.0)
+  tab.finger_down(css(".dial"), -125.0, 72.0, finger: 2)
+  if second_drags { tab.finger_move(css(".dial"), 0.0, -145.0, finger: 2) }
+  if not second_stays { tab.finger_up(finger: 2) }
+  expect begins_on(tab, "Monday")
+
+  if first_drags { tab.finger_move(css(".dial"), 0.0, 145.0) }
+  tab.finger_up()
+  if second_stays { tab.finger_up(finger: 2) }
+  expect begins_on(tab, if first_drags { "Saturday" } else { "Wednesday" })
+  expect tab.count(css(".held")) == 0
+}
+
+test "the wheel takes a new finger, though the last was lifted behind a dialog" {
+  tab = open_tab("/")
+  tab.finger_down(css(".dial"), 0.0, 0.0)
+  tab.press_in("How to play", "enter")
+  tab.finger_up()
+  tab.click("Got it")
+  tab.finger_down(css(".dial"), 125.0, 72.0)
+  tab.finger_up()
+  expect begins_on(tab, "Wednesday")
+}
