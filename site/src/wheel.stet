@@ -6,6 +6,11 @@ import ./wheel_face { Marker, WheelFace }
 // A press that turns the wheel by fewer degrees than this is a tap.
 const tap_degrees = 6.0
 
+// A tap that comes this soon after the last, and this near it, is the rest of a double click. By
+// then the wheel has brought another face under the pointer.
+const double_click_ms = 500.0
+const double_click_pixels = 20.0
+
 // Once the week's version is settled, the wheel only gives this much.
 const slack_degrees = 5.0
 
@@ -16,10 +21,14 @@ const rim_radius = 0.46
 // Closer in than this, the least slip is a large angle, so the pointer has no hold on the wheel.
 const axle_radius = 0.1
 
-data Grip { pointer: Int, pointer_angle: F64?, rotation: F64, traveled: F64 = 0.0 }
+// Where and when the pointer went down or came up.
+data Spot { x: F64, y: F64, ms: F64 }
+
+data Grip { pointer: Int, pressed: Spot, pointer_angle: F64?, rotation: F64, traveled: F64 = 0.0 }
 
 pub view Wheel() {
   var grip: Grip? = none
+  var last_tap: Spot? = none
   live at_rest = -F64(game.notch) * notch_degrees
   live pulled_to = @grip?.rotation else @at_rest
   live rotation = if game.is_settled {
@@ -30,7 +39,13 @@ pub view Wheel() {
 
   fn take_hold(press: PointerEvent) {
     if press.button != 0 { return }
-    @grip = Grip { pointer: press.id, pointer_angle: pointer_angle(press), rotation: @at_rest }
+    if @grip is some(held) and held.pointer != press.id { return }
+    @grip = Grip {
+      pointer: press.id,
+      pressed: spot_of(press),
+      pointer_angle: pointer_angle(press),
+      rotation: @at_rest,
+    }
   }
 
   fn drag(move: PointerEvent) {
@@ -42,7 +57,7 @@ pub view Wheel() {
     }
 
     @grip = Grip {
-      pointer: move.id,
+      ..held,
       pointer_angle: pointer_angle(move),
       rotation: held.rotation + turn,
       traveled: held.traveled + turn.abs(),
@@ -54,13 +69,16 @@ pub view Wheel() {
   fn let_go(release: PointerEvent) {
     held = @grip else return
     if held.pointer != release.id { return }
-    if held.traveled < tap_degrees
-        and is_on_rim(release)
-        and pointer_angle(release) is some(angle) {
+    if held.traveled < tap_degrees { tap(held.pressed, release) }
+    @grip = none
+  }
+
+  fn tap(pressed: Spot, release: PointerEvent) {
+    is_repeat = @last_tap is some(last) and is_double_click(last, pressed)
+    @last_tap = spot_of(release)
+    if not is_repeat and is_on_rim(release) and pointer_angle(release) is some(angle) {
       game.turn_by(to_notches(angle))
     }
-
-    @grip = none
   }
 
   <svg
@@ -72,7 +90,7 @@ pub view Wheel() {
     on.pointerdown={take_hold(event)}
     on.pointermove={drag(event)}
     on.pointerup={let_go(event)}
-    on.pointercancel={@grip = none}
+    on.pointercancel={if @grip?.pointer == event.id { @grip = none }}
   >
     <circle class="shadow" cx="4" cy="5" r="190"/>
     <g class="rotor" style.rotate="{@rotation}deg">
@@ -80,6 +98,15 @@ pub view Wheel() {
     </g>
     <Marker is_settled={game.is_settled}/>
   </svg>
+}
+
+fn spot_of(pointer: PointerEvent) -> Spot {
+  Spot { x: pointer.client_x, y: pointer.client_y, ms: pointer.time_stamp }
+}
+
+fn is_double_click(last: Spot, next: Spot) -> Bool {
+  next.ms - last.ms <= double_click_ms
+    and (next.x - last.x).hypot(next.y - last.y) <= double_click_pixels
 }
 
 fn pointer_angle(pointer: PointerEvent) -> F64? {
