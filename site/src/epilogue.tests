@@ -1,5 +1,5 @@
 import test_tabs { css, open_tab, wait }
-import ./playing { knock, play_two_weeks, play_week, turn_to }
+import ./playing { knock, play_two_weeks, play_week, press_keys, turn_to }
 
 with test_tabs
 
@@ -78,4 +78,20 @@ test "the last page closes for good when another tab takes its ending away" {
   second.click("3. Bad Blood")
   second.click("1. The Usual Week Kind in a perfect 3 weeks")
   expect first.count(css(".epilogue")) == 0 and first.is_visible("Read the last page")
+}
+
+test "Try it again asks before it wipes a broken circle, but not a kind one" {
+  tab = open_tab("/")
+  press_keys(tab, "a b e w left f b c w d w")
+  tab.click("Try it again")
+  expect tab.has_text(css("dialog:not(.epilogue)"), "Undo can take the last week back")
+  tab.click("Cancel")
+  expect tab.texts(css(".epilogue h2")) == ["The circle breaks"]
+
+  tab.click("See the street")
+  press_keys(tab, "u f w")
+  expect tab.has_text(css(".score"), "It took you 3 weeks.")
+  tab.click("Try it again")
+  expect tab.count(css("dialog")) == 0 and tab.is_visible("Week 1")
+  expect tab.count(css(".medal.perfect")) == 1
 }
