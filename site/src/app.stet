@@ -3,6 +3,7 @@ import widgets/shortcuts
 import widgets/tabs
 import widgets/tooltips
 import ./blame { Blame }
+import ./casefile { Progress }
 import ./comic { Comic }
 import ./commands
 import ./epilogue { Epilogue }
@@ -12,6 +13,9 @@ import ./notebook { Notebook }
 import ./shelf { Shelf }
 import ./street { Street }
 import ./wheel { Wheel }
+
+// No handler wipes a game without a yes, unless its medal is won.
+claim before Progress.start_over(_, _) { dialog.confirm returned true or game.is_won returned true }
 
 view Page() {
   var keys = shortcuts.Listener()

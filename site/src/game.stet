@@ -35,6 +35,8 @@ tested claim if @is_epilogue_open { @ending is not none }
 
 pub fn best_weeks(of: Quarrel) -> Int? { @saved.value.best_weeks(of) }
 
+pub fn is_won() -> Bool { @ending is some(:kind) }
+
 pub fn open_quarrel(chosen: Quarrel) {
   stay_put()
   @wants_hint = false
