@@ -6,6 +6,7 @@ import ./faces { Arm, Cameo, Emblem, Figure }
 import ./game
 import ./mediation { Week }
 import ./neighbors { Neighbor }
+import ./starting_over { try_again }
 import ./verdict { first_blamed }
 
 pub table headline(ending: Ending) -> Str {
@@ -33,7 +34,7 @@ pub view Epilogue(ending: Ending) {
       }
       <div class="row">
         <button on.click={game.show_epilogue(false)}>"See the street"</button>
-        <button on.click={game.start_over(game.quarrel)}>"Try it again"</button>
+        <button on.click={try_again()}>"Try it again"</button>
         if game.quarrel.next() is some(next) {
           <button class="primary end" on.click={game.open_quarrel(next)}>
             "Next: {next.title}"

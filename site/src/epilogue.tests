@@ -95,3 +95,18 @@ test "Try it again asks before it wipes a broken circle, but not a kind one" {
   expect tab.count(css("dialog")) == 0 and tab.is_visible("Week 1")
   expect tab.count(css(".medal.perfect")) == 1
 }
+
+test "declining to try a broken circle again changes nothing, and accepting starts over" {
+  tab = open_tab("/")
+  press_keys(tab, "a b e w left f b c w d w")
+  before = (tab.screen(), tab.stored(:local, "progress"))
+  tab.click("Try it again")
+  if each(false, true) { tab.press("escape") } else { tab.click("Cancel") }
+  expect (tab.screen(), tab.stored(:local, "progress")) == before
+
+  tab.click("Try it again")
+  tab.click("Back to week 1")
+  expect tab.count(css("dialog")) == 0 and tab.is_visible("Week 1") and tab.is_disabled("Undo")
+  tab.press("f")
+  expect tab.is_enabled("Undo")
+}

@@ -1,12 +1,12 @@
 // The mediator's notes on what's left to do this week.
 import icons { Icon }
-import widgets/dialog
 import ./captions { names }
 import ./epilogue { Moral, headline }
 import ./game
 import ./hint { hint }
 import ./icon_button { IconButton }
 import ./shelf { medal_title }
+import ./starting_over { start_over }
 
 pub view Notebook() {
   <section class="notebook" aria-label="This week">
@@ -45,25 +45,11 @@ pub view Notebook() {
       <IconButton label="Undo" disabled={not game.has_begun} on.click={game.undo()}>
         <Icon name={icons.undo_2}/>
       </IconButton>
-      <IconButton label="Start over" disabled={not game.has_begun} on.click={ask_to_start_over()}>
+      <IconButton label="Start over" disabled={not game.has_begun} on.click={start_over()}>
         <Icon name={icons.skip_back}/>
       </IconButton>
     </div>
   </section>
-}
-
-action ask_to_start_over() {
-  skip if running
-
-  // Another tab may open a different quarrel while this one waits for an answer.
-  quarrel = game.quarrel
-  if await dialog.confirm(
-    "Start this quarrel over?",
-    detail: "Everyone goes back to their old habits.",
-    accept: "Back to week 1",
-  ) {
-    game.start_over(quarrel)
-  }
 }
 
 view Advice() {
