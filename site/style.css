@@ -47,6 +47,7 @@ dialog {
 }
 
 h2 { margin: 0; font-size: 1.15rem; font-style: italic; font-weight: 900; text-transform: uppercase; }
+dialog h2 + p { margin-top: 8px; }
 
 /* The pen that every drawing is outlined with. */
 .inked {
