@@ -1,8 +1,8 @@
 // Steps that the page tests share.
 import test_tabs { BrowserTab, css, open_blank_tab }
 
-pub fn open_with(saved: Str) -> BrowserTab {
-  tab = open_blank_tab()
+pub fn open_with(saved: Str, browser: Str = "tab") -> BrowserTab {
+  tab = open_blank_tab(browser: browser)
   tab.store(:local, "progress", saved)
   tab.visit("/")
   tab

@@ -1,6 +1,8 @@
 // A save that's damaged keeps all that can be read.
+import json
 import test_tabs { BrowserTab, css }
 import ./playing { habits, open_with }
+import ./quarrels { Quarrel }
 
 with test_tabs
 
@@ -41,4 +43,117 @@ test "text that can't be read at all starts afresh, and says so" {
   expect open_quarrel(tab) == "1. The Usual Week" and tab.is_visible("Week 1")
   tab.press("a")
   expect tab.stored(:local, "progress.unread") == cut_short
+}
+
+// Each of these is JSON, and none is a quarrel, a casefile, a list of moves, a move or a medal.
+table Junk     | written: Str {
+  word         | `"borris"`
+  fraction     | "2.5"
+  huge_number  | "99999999999999999999999"
+  truth        | "true"
+  nested_lists | "[[[]]]"
+}
+
+type Issue = Int where 0 <= it <= 3
+type Place = Int where 0 <= it <= 4
+type Damage = none_at_all | whole(Junk) | parts(moves: MoveDamage?, medal: Junk?)
+type MoveDamage = all_moves(Junk) | move(Place, Junk) | unknown_door(Place)
+type Step = knock | end_week | undo | start_over | next_quarrel | reload
+
+// In each quarrel, every one of these moves changes the game.
+const games: List<List<Text>> = [
+  [`{"knock":["agnes","agnes"]}`, `"end_week"`, `{"knock":["agnes","boris"]}`, `"end_week"`],
+  [`{"knock":["agnes","boris"]}`, `"end_week"`, `{"knock":["agnes","agnes"]}`, `"end_week"`],
+  [`{"knock":["boris","cleo"]}`, `"end_week"`, `{"knock":["boris","boris"]}`, `"end_week"`],
+  [`{"knock":["edie","edie"]}`, `"end_week"`, `{"knock":["fitz","fitz"]}`, `"end_week"`],
+]
+
+// A part of a save as it's written with its damage, and as a sound save would hold what's left.
+data Part { damaged: Text, left: Text }
+
+fn sound(text: Str) -> Part { Part { damaged: text, left: text } }
+
+fn moves_part(moves: List<Text>, damage: MoveDamage?) -> Part {
+  (at, junk) = match damage {
+    none => return sound("[{moves.join(",")}]")
+    some(:all_moves(junk)) => return Part { damaged: junk.written, left: "[]" }
+    some(:move(at, junk)) => (at, junk.written)
+    some(:unknown_door(at)) => (at, `{"knock":["agnes","gus"]}`)
+  }
+
+  var damaged = copy moves
+  damaged.insert(at, junk)
+  Part { damaged: "[{damaged.join(",")}]", left: "[{moves[..at].join(",")}]" }
+}
+
+fn casefile_part(issue: Issue, damage: Damage) -> Part {
+  (move_damage, medal_damage) = match damage {
+    :none_at_all => (none, none)
+    :whole(junk) => return Part { damaged: junk.written, left: "\{\}" }
+    :parts(moves, medal) => (moves, medal)
+  }
+
+  moves = moves_part(games[issue], move_damage)
+  medal = if medal_damage is some(junk) {
+    Part { damaged: junk.written, left: "null" }
+  } else {
+    sound("{4 + issue}")
+  }
+
+  Part {
+    damaged: "\{\"moves\":{moves.damaged},\"best_weeks\":{medal.damaged}\}",
+    left: "\{\"moves\":{moves.left},\"best_weeks\":{medal.left}\}",
+  }
+}
+
+fn save_text(quarrel: Str, casefiles: [Text]) -> Text {
+  members = List.filled_by(4, issue => "\"{Quarrel.all[issue].name}\":{casefiles[issue]}")
+  "\{\"quarrel\":{quarrel},\"casefiles\":\{{members.join(",")}\}\}"
+}
+
+fn take_step(tab: BrowserTab, step: Step) {
+  match step {
+    :knock => tab.press("e")
+    :end_week => tab.press("w")
+    :undo => tab.press("u")
+    :start_over => if tab.is_enabled("Start over") {
+      for label in ["Start over", "Back to week 1"] { tab.click(label) }
+    }
+    :next_quarrel => tab.press_in(css("[role=tab][aria-selected=true]"), "right")
+    :reload => tab.reload()
+  }
+}
+
+// The open quarrel, its game and its medal.
+fn shown(tab: BrowserTab) -> List<Text> {
+  tab.texts(css("[aria-selected=true], .habit, .notebook"))
+}
+
+test "whatever is done next, a damaged save plays as a sound one with the rest would" (
+  open: Issue,
+  open_damage: Junk?,
+  damage: [Damage; 4],
+  steps: [Step; 3],
+) {
+  set_time_limit(120s)
+  quarrel = if open_damage is some(junk) {
+    Part { damaged: junk.written, left: `"usual_week"` }
+  } else {
+    sound(json.encode(Quarrel.all[open]))
+  }
+
+  casefiles = List.filled_by(4, issue => casefile_part(issue, damage[issue]))
+  damaged = save_text(quarrel.damaged, casefiles.map(part => part.damaged))
+  left = save_text(quarrel.left, casefiles.map(part => part.left))
+  (tab, reference) = (open_with(damaged), open_with(left, browser: "reference"))
+  expect shown(tab) == shown(reference)
+  expect shows_message(tab) == (damaged != left) and not shows_message(reference)
+
+  for step in steps[..] + [Step.reload, :next_quarrel, :next_quarrel, :next_quarrel] {
+    take_step(tab, step)
+    take_step(reference, step)
+    expect shown(tab) == shown(reference)
+  }
+
+  expect tab.stored(:local, "progress.unread") == if damaged == left { none } else { some(damaged) }
 }
