@@ -42,7 +42,12 @@ The spec leaves these open, and this is what the page decides:
 - **What's a double click on the wheel?** One tap. A tap does nothing if it comes down within half a second and 20 pixels of where the last was lifted, even if that one did nothing too. A drag always works. While one finger holds the wheel, the others are ignored, and they don't take over when it lifts.
 - **When does starting over ask first?** "Start over" always does. "Try it again" does on a broken circle, and says that Undo can take the last week back. On a kind circle it doesn't, since the medal is won.
 - **What about two tabs?** They share one game. If a tab hasn't yet heard of the other's save, a press that would change the game only brings it up to date.
-- **What if the saved progress has been edited?** Moves that the rules refuse change nothing, and Undo skips them. A best result that no game can have earns no medal, and the next real one replaces it. If the text can't be read, the page starts afresh.
+- **What if the saved progress has been edited?** Moves that the rules refuse change nothing, and Undo skips them. A best result that no game can have earns no medal, and the next real one replaces it. Neither brings a message, and nor does a name that the page doesn't know, unless it's the open quarrel.
+- **What if it's damaged?** All that can be read is kept, and each quarrel's medal and moves are read separately.
+  - At an unreadable move, that game stands as it did just before. An unreadable medal is no medal. If the open quarrel is unreadable or unknown, the first one opens. If a part is there twice, the last that can be read counts.
+  - Text that isn't a JSON object, such as one that's cut short, can't be read at all, and the page starts afresh.
+  - The page says "Some of your saved progress couldn't be read." until that's dismissed, or a promise or a week is saved. Undo, starting over and opening a quarrel leave it up. Those, and dismissing it, save what was read, so it doesn't come back after a reload, and it goes from other tabs.
+  - Before the old text is replaced, it's set aside under "progress.unread", if there's room.
 
 ## What's proved
 
@@ -98,6 +103,6 @@ It's in site/src, where tests and styles sit beside the file that they're for.
 
 The search's lemmas are in site/src/proofs. The longest proofs are saved in proofs/found, and after a change to a quarrel or a rule, `stet prove --thorough` finds them again.
 
-The page uses Stet's look, icons, dialogs, tabs, tooltips and shortcuts. It leaves out extra/undo, because a saved game is already a list of moves, and dropping the last one works after a reload too. It leaves out toasts, because a reply belongs over the door that it came from, and should stay until it's been read.
+The page uses Stet's look, icons, dialogs, tabs, toasts, tooltips and shortcuts. It leaves out extra/undo, because a saved game is already a list of moves, and dropping the last one works after a reload too. Replies aren't toasts, because each belongs over the door that it came from, and should stay until it's been read.
 
 Match an optional variant with `is some(:kind)`, and not with `==`. Stet 56's build for the browser gets `ending() == some(:kind)` wrong.

@@ -6,6 +6,7 @@ import ./blame { Blame }
 import ./casefile { Progress }
 import ./comic { Comic }
 import ./commands
+import ./damage_notice { DamageNotice }
 import ./epilogue { Epilogue }
 import ./game
 import ./help { Help }
@@ -49,6 +50,7 @@ view Page() {
     </tabs.Panel>
     if game.is_epilogue_open and game.ending is some(ending) { <Epilogue ending={ending}/> }
     if @is_help_open { <Help on.close={@is_help_open = false}/> }
+    <DamageNotice/>
     <dialog.ConfirmDialog/>
     <tooltips.Tooltips/>
   </main>

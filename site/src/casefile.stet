@@ -27,6 +27,11 @@ pub Progress is Json
 
 pub fn Progress.new() -> Progress { Progress {} }
 
+// For a save that has to be read a part at a time.
+pub fn Progress.restored(quarrel: Quarrel, take casefiles: Map<Text, Casefile>) -> Progress {
+  Progress { quarrel, casefiles }
+}
+
 fn Progress.casefile(self, quarrel: Quarrel) -> Casefile {
   @casefiles.get(quarrel.name) else Casefile {}
 }

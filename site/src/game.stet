@@ -1,15 +1,23 @@
 // The page's state.
+import json
 import storage
 import ./casefile { Move, Progress }
 import ./dial { nearest_notch, start_at }
 import ./neighbors { Neighbor }
 import ./quarrels { Quarrel }
 import ./replies { reply }
+import ./salvage { is_damaged, read_save }
 import ./telling { Telling }
 
 pub data Visit { door: Neighbor, words: Text }
 
-live saved = storage.slot("progress", Progress(), on.outside_change: put_away())
+const save_key = "progress"
+
+live saved = storage.slot(save_key, Progress(), from_text: read_save, on.outside_change: catch_up())
+
+// The slot says nothing when text that it can't read comes in place of no save.
+live other_tabs = storage.watch(save_key, on.outside_change: look_for_damage())
+
 pub live quarrel = @saved.value.quarrel
 pub live talks = @saved.value.talks()
 pub live has_begun = @talks.has_begun()
@@ -22,6 +30,9 @@ var chosen_notch = 0
 
 // Whether the mediator has just tried to change a version that's already been believed.
 pub var is_caught_out = false
+
+// Whether part of the save couldn't be read, and that has yet to be dismissed or played on from.
+pub var is_loss_news = damaged_text() is not none
 
 pub live is_settled = @talks.settled_start() is not none
 pub live notch = nearest_notch(@chosen_notch, @talks.settled_start() else start_at(@chosen_notch))
@@ -40,6 +51,7 @@ pub fn is_won() -> Bool { @ending is some(:kind) }
 pub fn open_quarrel(chosen: Quarrel) {
   stay_put()
   @wants_hint = false
+  set_damage_aside()
   @saved.change(it => it.open(chosen))
 }
 
@@ -82,14 +94,50 @@ pub fn start_over(chosen: Quarrel) {
   change_shown(it => it.start_over(chosen))
 }
 
-fn record(move: Move) { change_shown(it => it.add(move)) }
+// What can be read replaces the damaged text, so that a reload doesn't tell of it again. Moves that
+// are waiting to be saved would take that for another tab's save, so then it's left to them.
+pub fn accept_loss() {
+  if damaged_text() is some(text) and not @saved.has_failed {
+    set_damage_aside()
+    mended = json.encode(read_save(text) else Progress())
+    _ = Storage.set_if_unchanged(:local, save_key, text, mended)
+  }
+
+  @is_loss_news = false
+}
+
+fn record(move: Move) {
+  if change_shown(it => it.add(move)) and not @saved.has_failed { @is_loss_news = false }
+}
 
 // A press is meant for the game on the screen. If another tab has saved something newer, the page
-// only catches up.
-fn change_shown(step: pure fn(edit Progress)) {
+// only catches up. Returns whether the step changed anything.
+fn change_shown(step: pure fn(edit Progress)) -> ignorable Bool {
   shown = copy @saved.value
-  @saved.change(it => if it == shown { step(edit it) })
+  set_damage_aside()
+  @saved.change(it => {
+    if it != shown { return false }
+    step(edit it)
+    it != shown
+  })
 }
+
+fn damaged_text() -> Text? {
+  text = try Storage.get(:local, save_key)
+  if is_damaged(text) { text } else { none }
+}
+
+// This comes before each save. The slot only does it for text of which nothing can be read.
+fn set_damage_aside() {
+  if damaged_text() is some(text) { _ = Storage.set(:local, "{save_key}.unread", text) }
+}
+
+fn catch_up() {
+  put_away()
+  look_for_damage()
+}
+
+fn look_for_damage() { @is_loss_news = damaged_text() is not none }
 
 // Keeps the wheel where it is, through a change that may free it.
 fn stay_put() {

@@ -40,3 +40,7 @@ pub fn play_two_weeks(tab: BrowserTab) {
 pub fn press_keys(tab: BrowserTab, keys: Str) {
   for key in keys.words() { tab.press(key) }
 }
+
+pub fn shows_loss(tab: BrowserTab) -> Bool {
+  tab.has_text(css("body"), "Some of your saved progress couldn't be read.")
+}

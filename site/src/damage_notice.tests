@@ -1,0 +1,93 @@
+import test_tabs { css, open_tab, wait }
+import ./playing { habits, open_with, press_keys, shows_loss }
+
+with test_tabs
+
+// Agnes has promised, and the move after that can't be read.
+const damaged =
+  `{"casefiles":{"usual_week":{"moves":[{"knock":["agnes","agnes"]},"end_weak"],"best_weeks":3}}}`
+
+const promised = "petty → kind, cruel, petty, petty, petty, cruel"
+
+test "the message stays through all that isn't a move, and goes when one is saved" {
+  tab = open_with(damaged)
+  tab.reload()
+  wait(10m)
+  press_keys(tab, "c u w right left")
+  tab.click("3. Bad Blood")
+  expect shows_loss(tab)
+  tab.press("a")
+  expect tab.is_enabled("Undo") and not shows_loss(tab)
+}
+
+test "the message stays while moves can't be saved" {
+  tab = open_with(damaged)
+  tab.set_storage_full(true)
+  tab.press("b")
+  expect shows_loss(tab)
+  tab.set_storage_full(false)
+  tab.press("e")
+  expect not shows_loss(tab) and tab.stored(:local, "progress.unread") == damaged
+}
+
+test "a message that's dismissed doesn't come back, and nothing more is lost" {
+  tab = open_with(damaged)
+  tab.click(each("OK", "Dismiss"))
+  expect not shows_loss(tab)
+  tab.reload()
+  expect not shows_loss(tab) and habits(tab) == promised and tab.count(css(".medal")) == 1
+  expect tab.stored(:local, "progress.unread") == damaged
+}
+
+test "dismissing the message keeps the moves that couldn't be saved" {
+  tab = open_with(damaged)
+  tab.set_storage_full(true)
+  tab.press("w")
+  tab.click("OK")
+  expect tab.is_visible("Week 2") and not shows_loss(tab)
+  tab.set_storage_full(false)
+  tab.press("b")
+  tab.reload()
+  expect habits(tab) == "kind, cruel → petty, petty, petty, petty, cruel"
+}
+
+test "dismissing the message spares what another tab has only just saved" {
+  tab = open_with(damaged)
+  newest = `{"casefiles":{"usual_week":{"best_weeks":3},"short_fuses":{"best_weeks":2}}}`
+  tab.store(:local, "progress", each(newest, newest.replace("3", "3,\"moves\":7")), is_heard: false)
+  tab.click("OK")
+  tab.reload()
+  expect tab.count(css(".medal")) == 2
+}
+
+test "damage that comes while the page is open is told too, and another tab's move ends that" {
+  tab = open_tab("/")
+  is_heard = each(true, false)
+  tab.store(:local, "progress", damaged, is_heard: is_heard)
+  if not is_heard { tab.press("b") }
+  expect shows_loss(tab) and habits(tab) == promised and tab.count(css(".medal")) == 1
+
+  other = open_tab("/")
+  other.press("b")
+  expect not shows_loss(tab) and not shows_loss(other)
+}
+
+test "damage is told even if what's left is the game that's on the screen" {
+  tab = open_tab("/")
+  tab.store(:local, "progress", each(`{"quarrel":"a_fifth"}`, "nonsense"))
+  expect shows_loss(tab)
+}
+
+test "no save, refused moves, impossible results and unknown names bring no message" {
+  expect not shows_loss(open_tab("/"))
+  expect not shows_loss(
+    open_with(
+      each(
+        "\{\}",
+        `{"casefiles":{"usual_week":{"moves":["end_week",{"knock":["agnes","cleo"]}]}}}`,
+        `{"casefiles":{"usual_week":{"moves":null,"best_weeks":-5}}}`,
+        `{"theme":"dark","casefiles":{"a_fifth":{"best_weeks":3}}}`,
+      )
+    )
+  )
+}
