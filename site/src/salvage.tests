@@ -1,10 +1,6 @@
 // A save that's damaged keeps all that can be read.
-import json
 import test_tabs { BrowserTab, css }
 import ./playing { habits, open_with, shows_loss }
-import ./quarrels { Quarrel }
-
-with test_tabs
 
 const misspelled = `{"quarrel":"short_fuses","casefiles":{"usual_week":{"moves":[],"best_weeks":3},"short_fuses":{"moves":[{"knock":["agnes","boris"]},"end_week",{"knock":["agnes","borris"]},{"knock":["agnes","agnes"]}],"best_weeks":2},"bad_blood":{"moves":[{"knock":["boris","cleo"]},"end_week"],"best_weeks":"eight"}}}`
 
@@ -12,7 +8,7 @@ fn open_quarrel(tab: BrowserTab) -> Text { tab.texts(css("[role=tab][aria-select
 
 fn starred(tab: BrowserTab) -> List<Text> { tab.texts(css("[role=tab]:has(.medal.perfect)")) }
 
-test "a misspelled move and an unreadable medal cost only themselves" {
+test "a misspelled move and an unreadable medal cost only themselves" with test_tabs {
   tab = open_with(misspelled)
   expect starred(tab) == ["1. The Usual Week", "2. Short Fuses"] and shows_loss(tab)
   expect open_quarrel(tab) == "2. Short Fuses" and tab.is_visible("Week 2")
@@ -27,13 +23,13 @@ test "a misspelled move and an unreadable medal cost only themselves" {
   expect tab.stored(:local, "progress.unread") == misspelled
 }
 
-test "an unknown quarrel opens the first one, with its star" {
+test "an unknown quarrel opens the first one, with its star" with test_tabs {
   tab = open_with(`{"quarrel":"a_fifth","casefiles":{"usual_week":{"best_weeks":3}}}`)
   expect starred(tab) == ["1. The Usual Week"] and shows_loss(tab)
   expect open_quarrel(tab) == "1. The Usual Week" and tab.is_visible("Week 1")
 }
 
-test "text that can't be read at all starts afresh, and says so" {
+test "text that can't be read at all starts afresh, and says so" with test_tabs {
   cut_short = `{"quarrel":`
   tab = open_with(cut_short)
   expect tab.count(css(".medal")) == 0 and shows_loss(tab)
@@ -55,7 +51,6 @@ type Issue = Int where 0 <= it <= 3
 type Place = Int where 0 <= it <= 4
 type Damage = none_at_all | whole(Junk) | parts(moves: MoveDamage?, medal: Junk?)
 type MoveDamage = all_moves(Junk) | move(Place, Junk) | unknown_door(Place)
-type Step = knock | end_week | undo | start_over | next_quarrel | reload
 
 // In each quarrel, every one of these moves changes the game.
 const games: List<List<Text>> = [
@@ -108,6 +103,54 @@ fn save_text(quarrel: Str, casefiles: [Text]) -> Text {
   "\{\"quarrel\":{quarrel},\"casefiles\":\{{members.join(",")}\}\}"
 }
 
+fn save_part(open: Issue, open_damage: Junk?, damage: [Damage; 4]) -> Part {
+  quarrel = if open_damage is some(junk) {
+    Part { damaged: junk.written, left: `"usual_week"` }
+  } else {
+    sound(json.encode(Quarrel.all[open]))
+  }
+
+  casefiles = List.filled_by(4, issue => casefile_part(issue, damage[issue]))
+  Part {
+    damaged: save_text(quarrel.damaged, casefiles.map(part => part.damaged)),
+    left: save_text(quarrel.left, casefiles.map(part => part.left)),
+  }
+}
+
+test "a damaged save reads as a sound one with the rest would" (
+  open: Issue,
+  open_damage: Junk?,
+  damage: [Damage; 4],
+) {
+  save = save_part(open, open_damage, damage)
+  expect read_save(save.damaged) == json.decode<Progress>(save.left)
+  expect is_damaged(save.damaged) == (save.damaged != save.left)
+}
+
+test "damage elsewhere doesn't change how a sound part reads" (progress: Progress) {
+  damaged = json.encode(progress).replace_first(`{"quarrel":`, `{"quarrel":0,"quarrel":`)
+  expect is_damaged(damaged) and read_save(damaged) == progress
+}
+
+test "a repeated name, a deep value or an unknown quarrel spoils nothing beside it" {
+  deep = "[".repeat(100_000) + "]".repeat(100_000)
+  (damaged, left) = each(
+    (`"bad_blood":{"best_weeks":5,"best_weeks":"x"}`, `"bad_blood":{"best_weeks":5}`),
+    (`"bad_blood":{"best_weeks":5},"bad_blood":7`, `"bad_blood":{"best_weeks":5}`),
+    (`"bad_blood":{"moves":DEEP,"best_weeks":5.0}`, `"bad_blood":{"best_weeks":5}`),
+    (`"bad_blood":{"moves":["end_week",DEEP]}`, `"bad_blood":{"moves":["end_week"]}`),
+    (`"a_fifth":{"moves":["shout"],"best_weeks":5}`, `"a_fifth":{"best_weeks":5}`),
+  )
+  save = `{"casefiles":{PART,"usual_week":{"best_weeks":3}}}`
+  expect read_save(save.replace("PART", damaged).replace("DEEP", deep))
+    == json.decode<Progress>(save.replace("PART", left))
+}
+
+expect read_save(`{"quarrel":"bad_blood","casefiles":7}`)?.quarrel is some(:bad_blood)
+expect read_save(each("", "null", "[]", `{"quarrel":`)) is none
+
+type Step = knock | end_week | undo | start_over | next_quarrel | reload
+
 fn take_step(tab: BrowserTab, step: Step) {
   match step {
     :knock => tab.press("e")
@@ -126,31 +169,24 @@ fn shown(tab: BrowserTab) -> List<Text> {
   tab.texts(css("[aria-selected=true], .habit, .notebook"))
 }
 
-test "whatever is done next, a damaged save plays as a sound one with the rest would" (
-  open: Issue,
-  open_damage: Junk?,
-  damage: [Damage; 4],
-  steps: [Step; 3],
-) {
+test "whatever is done next, a damaged save plays as a sound one with the rest would"
+    with test_tabs {
   set_time_limit(120s)
-  quarrel = if open_damage is some(junk) {
-    Part { damaged: junk.written, left: `"usual_week"` }
-  } else {
-    sound(json.encode(Quarrel.all[open]))
-  }
+  (first, second) = (Step.all[each(0..Step.all.size)], Step.all[each(0..Step.all.size)])
+  save = save_part(0, Junk.word, [
+    :parts(some(:unknown_door(3)), none),
+    :parts(none, Junk.huge_number),
+    :none_at_all,
+    :whole(:truth),
+  ])
+  (tab, reference) = (open_with(save.damaged), open_with(save.left, browser: "reference"))
+  expect shown(tab) == shown(reference) and shows_loss(tab) and not shows_loss(reference)
 
-  casefiles = List.filled_by(4, issue => casefile_part(issue, damage[issue]))
-  damaged = save_text(quarrel.damaged, casefiles.map(part => part.damaged))
-  left = save_text(quarrel.left, casefiles.map(part => part.left))
-  (tab, reference) = (open_with(damaged), open_with(left, browser: "reference"))
-  expect shown(tab) == shown(reference)
-  expect shows_loss(tab) == (damaged != left) and not shows_loss(reference)
-
-  for step in steps[..] + [Step.reload, :next_quarrel, :next_quarrel, :next_quarrel] {
+  for step in [first, second, :reload, :next_quarrel, :next_quarrel, :next_quarrel] {
     take_step(tab, step)
     take_step(reference, step)
     expect shown(tab) == shown(reference)
   }
 
-  expect tab.stored(:local, "progress.unread") == if damaged == left { none } else { some(damaged) }
+  expect tab.stored(:local, "progress.unread") == save.damaged
 }
