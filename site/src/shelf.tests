@@ -110,3 +110,10 @@ test "following the hints turns every quarrel kind in the fewest weeks" {
 
   expect tab.count(css(".medal.perfect")) == 4
 }
+
+test "after a click on a quarrel's tab, an arrow turns the wheel" {
+  tab = open_tab("/")
+  tab.click("3. Bad Blood")
+  tab.press("right")
+  expect tab.texts(css("[aria-selected=true]")) == ["3. Bad Blood"] and begins_on(tab, "Tuesday")
+}
