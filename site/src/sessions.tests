@@ -19,7 +19,7 @@ type Upset = nothing | undo(Times) | reload | start_over | open(Issue)
 data Round { turns: Turns, skipped_doors: [Bool; 6], midweek: Upset?, afterward: Upset }
 
 fn turn(tab: BrowserTab, edit model: Model, notches: Int) {
-  for _ in 0..notches { tab.press_in(role(:button, "Begin a day later"), "right") }
+  for _ in 0..notches { tab.press("right") }
   model.turn(notches)
   expect_comic(tab, model)
 }

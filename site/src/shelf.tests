@@ -115,5 +115,35 @@ test "after a click on a quarrel's tab, an arrow turns the wheel" {
   tab = open_tab("/")
   tab.click("3. Bad Blood")
   tab.press("right")
-  expect tab.texts(css("[aria-selected=true]")) == ["3. Bad Blood"] and begins_on(tab, "Tuesday")
+  expect open_title(tab) == "3. Bad Blood" and begins_on(tab, "Tuesday")
+}
+
+const titles: List<Text> = [
+  "1. The Usual Week", "2. Short Fuses", "3. Bad Blood", "4. The Long Grudge",
+]
+
+fn open_title(tab: BrowserTab) -> Text { tab.texts(css("[aria-selected=true]"))[0] }
+
+test "the arrows turn the wheel after a click or a tap on any tab, wherever the focus was" {
+  set_time_limit(120s)
+  (is_touch, was_among_tabs) = (each(false, true), each(false, true))
+  tab = open_tab("/")
+
+  // The first is open already.
+  for title in titles {
+    if was_among_tabs { tab.focus(css("[aria-selected=true]")) }
+    if is_touch { tab.tap(title) } else { tab.click(title) }
+    tab.press("right")
+    expect open_title(tab) == title and begins_on(tab, "Tuesday")
+    tab.press("left")
+    expect open_title(tab) == title and begins_on(tab, "Monday")
+  }
+}
+
+test "the arrows move among the tabs for someone who came by the Tab key" {
+  tab = open_tab("/")
+  if each(false, true) { tab.click(titles[0]) }
+  tab.press("tab")
+  for key in ["enter", "right", "space", "right", "right", "left"] { tab.press(key) }
+  expect open_title(tab) == titles[2] and tab.is_focused(titles[2]) and begins_on(tab, "Monday")
 }
