@@ -39,6 +39,7 @@ The spec leaves these open, and this is what the page decides:
 - **When does it end?** The circle turns kind when all six deeds are kind, and breaks when just one neighbor still does harm.
 - **Who started it?** For each week, the last page names the first neighbor whom that version showed attacking.
 - **What does a held key do?** U, W or a door's key acts once, until it's let go. An arrow goes on turning the wheel.
+- **Who gets the arrows?** The wheel does, after a click or a tap on a quarrel's tab too. Someone who reaches the tabs by the Tab key moves among them with the arrows.
 - **What's a double click on the wheel?** One tap. A tap does nothing if it comes down within half a second and 20 pixels of where the last was lifted, even if that one did nothing too. A drag always works. While one finger holds the wheel, the others are ignored, and they don't take over when it lifts.
 - **When does starting over ask first?** "Start over" always does. "Try it again" does on a broken circle, and says that Undo can take the last week back. On a kind circle it doesn't, since the medal is won.
 - **What about two tabs?** They share one game. If a tab hasn't yet heard of the other's save, a press that would change the game only brings it up to date.

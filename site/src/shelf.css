@@ -1,4 +1,5 @@
-.shelf { display: flex; gap: 4px; max-width: 100%; margin: 0; border: 0; box-shadow: none; }
+.bookcase { max-width: 100%; outline: none; }
+.shelf { display: flex; gap: 4px; margin: 0; border: 0; box-shadow: none; }
 
 .shelf :global([role="tab"]) {
   margin: 0;
@@ -17,7 +18,7 @@
 .perfect :global(svg) { fill: var(--yellow); }
 
 @media (width < 1020px) {
-  .shelf { order: 1; width: 100%; }
+  .bookcase { order: 1; width: 100%; }
 }
 
 @media (width < 720px) {

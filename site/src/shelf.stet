@@ -5,21 +5,26 @@ import ./game
 import ./quarrels { Quarrel }
 
 pub view Shelf() {
-  <tabs.Tabs
-    id="quarrels"
-    class="shelf"
-    aria-label="Quarrels"
-    items={Quarrel.all}
-    selected={game.quarrel}
-    on.select={game.open_quarrel(value)}
-  >
-    view label(quarrel) {
-      "{Int(quarrel) + 1}. {quarrel.title}"
-      if game.best_weeks(quarrel) is some(weeks) {
-        <Medal weeks={weeks} is_par={weeks == quarrel.par}/>
+  // A tab that has the focus takes the arrows, so a click leaves the focus just outside the tabs. A
+  // tap sends a mousedown too.
+  <div id="bookcase" class="bookcase" tabindex="-1">
+    <tabs.Tabs
+      id="quarrels"
+      class="shelf"
+      aria-label="Quarrels"
+      items={Quarrel.all}
+      selected={game.quarrel}
+      on.select={game.open_quarrel(value)}
+      on.mousedown.prevent={Window.focus("bookcase")}
+    >
+      view label(quarrel) {
+        "{Int(quarrel) + 1}. {quarrel.title}"
+        if game.best_weeks(quarrel) is some(weeks) {
+          <Medal weeks={weeks} is_par={weeks == quarrel.par}/>
+        }
       }
-    }
-  </tabs.Tabs>
+    </tabs.Tabs>
+  </div>
 }
 
 pub fn medal_title(weeks: Int, is_par: Bool) -> Text {
