@@ -37,6 +37,7 @@ The spec leaves these open, and this is what the page decides:
 - **When does a deed change?** When the week passes. If it changed at the door, the last quarreler would always have all the blame, and the circle could never turn kind.
 - **How many versions can be carried?** Any number can be tried, but once one wins a promise, it's the only one for that week.
 - **When does it end?** The circle turns kind when all six deeds are kind, and breaks when just one neighbor still does harm.
+- **What if it takes longer than par?** Once the week's number is above par, the notebook says "Past the perfect 3 weeks. Can all six still be kind?", with that quarrel's number.
 - **Who started it?** For each week, the last page names the first neighbor whom that version showed attacking.
 - **What does a held key do?** U, W or a door's key acts once, until it's let go. An arrow goes on turning the wheel.
 - **Who gets the arrows?** The wheel does, after a click or a tap on a quarrel's tab too. Someone who reaches the tabs by the Tab key moves among them with the arrows.

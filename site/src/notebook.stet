@@ -9,17 +9,15 @@ import ./shelf { medal_title }
 import ./starting_over { start_over }
 
 pub view Notebook() {
+  live week = game.talks.past.size + 1
+
   <section class="notebook" aria-label="This week">
     <header>
       <h2>
-        if game.ending is some(ending) {
-          {headline(ending)}
-        } else {
-          "Week {game.talks.past.size + 1}"
-        }
+        if game.ending is some(ending) { {headline(ending)} } else { "Week {@week}" }
       </h2>
       if game.ending is none {
-        <small>"Can all six be kind in {game.quarrel.par} weeks?"</small>
+        <small>{challenge(@week, game.quarrel.par)}</small>
       }
     </header>
     <p class="advice"><Advice/></p>
@@ -50,6 +48,14 @@ pub view Notebook() {
       </IconButton>
     </div>
   </section>
+}
+
+fn challenge(week: Int, par: Int) -> Text {
+  if week > par {
+    "Past the perfect {par} weeks. Can all six still be kind?"
+  } else {
+    "Can all six be kind in {par} weeks?"
+  }
 }
 
 view Advice() {

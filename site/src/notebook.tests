@@ -1,5 +1,5 @@
 import test_tabs { css, open_tab }
-import ./playing { knock, play_two_weeks, play_week }
+import ./playing { knock, play_two_weeks, play_week, press_keys }
 
 with test_tabs
 
@@ -33,4 +33,13 @@ test "W leaves the hint up if the week can't pass" {
   tab.click("Hint")
   tab.press("w")
   expect tab.has_text(css(".advice"), "Hint:")
+}
+
+test "the challenge changes once the week's number is above par" {
+  tab = open_tab("/")
+  press_keys(tab, "a w b w e w")
+  expect tab.is_visible("Week 4")
+  expect tab.is_visible("Past the perfect 3 weeks. Can all six still be kind?")
+  tab.press("u")
+  expect tab.is_visible("Week 3") and tab.is_visible("Can all six be kind in 3 weeks?")
 }

@@ -96,6 +96,17 @@ fn expect_notebook(tab: BrowserTab, model: Model) {
     else => "Week {game.past.size + 1}"
   }
 
+  par = pars[model.quarrel]
+  challenges: List<Text> = if model.quarrelers() <= 1 {
+    []
+  } else if game.past.size < par {
+    ["Can all six be kind in {par} weeks?"]
+  } else {
+    ["Past the perfect {par} weeks. Can all six still be kind?"]
+  }
+
+  expect tab.texts(css(".notebook header small")) == challenges
+
   // It names whoever is, or is about to be, left alone, and otherwise those who have promised.
   var next = copy model
   next.end_week()
