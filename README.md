@@ -71,18 +71,25 @@ These hold for the four quarrels, whatever moves and results have been saved.
 - **Undo and starting over.** Undo goes back by exactly one move, and starting over goes back to the opening. Neither changes a medal or another quarrel, and a move doesn't change another quarrel.
 - **Medals.** The move that turns a circle kind records its weeks, unless the medal is already better, and no other move changes a medal. None shows fewer weeks than par, or more than 11. A saved result that's possible is believed.
 
+These are about the page.
+
+- **Asking first.** No handler starts a quarrel over unless a question was answered with a yes, or the page has just found the circle on its screen kind. That finding, the question's words, and that the same quarrel is the one that's wiped, are only tested.
+- **Sound saves.** If a save can be read whole, its reader returns just that, and salvages nothing. Reading a damaged save is only tested.
+
 ### Where the proofs stop
 
-- They end at the values that the rules give the page. They say nothing of what a view draws, which handler calls which rule, or how progress is written to the browser and read back.
+- They end at the values that the rules give the page. They say nothing of what a view draws, or how progress is written to the browser and read back. Apart from starting over, they don't say which handler calls which rule.
 - They're about the Stet source, and not the JavaScript that it's built into, which has one known fault (see the end of this page). The page tests run that JavaScript.
 
 ## What's only tested
 
-- All that's drawn and written, and that the wheel, the doors and the keys give the rules the right beginning and door. Generated sessions in all four quarrels, with Undo, reloads, starting over and changes of quarrel, are compared with a plain model. That covers whom the captions, the blame, the replies, the advice and the last page name, and the stamps, habits, week, score and medals. Eight whole games also compare the faces in the pictures.
+- All that's drawn and written, and that the wheel, the doors and the keys give the rules the right beginning and door. Generated sessions in all four quarrels, with Undo, reloads, starting over and changes of quarrel, are compared with a plain model. That covers whom the captions, the blame, the replies, the advice and the last page name, and the stamps, habits, week, challenge, score and medals. Eight whole games also compare the faces in the pictures.
 - That the comic shows the version on which the week's promises were made, and that the last page is only open on an ending. Each is a `tested claim`, which is checked after each event in the page tests.
 - That each par can be reached. A test plays each quarrel in that many weeks.
 - The hints' words, by following them to the end of each quarrel.
 - Saving and loading, a browser that can't save, and two tabs at once, including that a press changes only the game that's on the screen.
+- That a damaged save reads as a sound one with the rest would, for generated damage to any of its parts, and that no next steps lose more. Also when its message comes and goes.
+- That a held letter acts once, which taps and fingers the wheel ignores, and who gets the arrows.
 - That a medal can be read without a mouse, that W and U work just when their buttons do, that a tap turns the wheel only on a face, and that dialogs open at their headings.
 - That you're never stuck: in each quarrel, every one of the 729 circles that hasn't broken can still be turned kind.
 
@@ -95,10 +102,10 @@ It's in site/src, where tests and styles sit beside the file that they're for.
 | Part | Files |
 |-|-|
 | Rules | neighbors, circle, telling, verdict, mediation |
-| Quarrels, saving and hints | quarrels, par, casefile, planner, hint |
+| Quarrels, saving and hints | quarrels, par, casefile, salvage, planner, hint |
 | Words | captions, replies |
-| State and keys | game, commands |
-| Views | app, shelf, wheel, blame, comic, street, notebook, epilogue, help, icon_button |
+| State and keys | game, commands, starting_over |
+| Views | app, shelf, wheel, blame, comic, street, notebook, epilogue, help, damage_notice, icon_button |
 | Drawings | faces, picture, props, house, wheel_face, dial |
 | Generated sessions (.tests) | sessions, model, readback |
 | Other tests with no code beside them | saving, and the shared steps in playing |
