@@ -49,7 +49,7 @@ The spec leaves these open, and this is what the page decides:
   - At an unreadable move, that game stands as it did just before. An unreadable medal is no medal. If the open quarrel is unreadable or unknown, the first one opens. If a part is there twice, the last that can be read counts.
   - Text that isn't a JSON object, such as one that's cut short, can't be read at all, and the page starts afresh.
   - The page says "Some of your saved progress couldn't be read." until that's dismissed, or a promise or a week is saved. Undo, starting over and opening a quarrel leave it up. Those, and dismissing it, save what was read, so it doesn't come back after a reload, and it goes from other tabs.
-  - Before the old text is replaced, it's set aside under "progress.unread", if there's room.
+  - Before the old text is replaced, it's set aside under "progress.unread". If there's no room for that, a save that was partly read is replaced anyway, and one that couldn't be read at all is left, so that saving fails.
 
 ## What's proved
 
