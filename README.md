@@ -33,15 +33,17 @@ The spec leaves these open, and this is what the page decides:
 
 - **What's softening?** Each neighbor has one habit, aimed at one other neighbor. A promise softens it by a step, from cruel to petty or from petty to kind, so a cruel habit takes two hearings.
 - **What's patience?** Someone who was harmed and passes on less harm is patient. To pass on as much or more is revenge, though it lands on someone else.
+- **What if someone was harmed several times?** They're judged against the worst of the harms that were told earlier, and the earliest on a tie. The panel and their excuse name that one.
 - **What's all the blame?** A version blames everyone whom it shows attacking. A neighbor has all of it if they're the only one.
 - **When does a deed change?** When the week passes. If it changed at the door, the last quarreler would always have all the blame, and the circle could never turn kind.
 - **How many versions can be carried?** Any number can be tried, but once one wins a promise, it's the only one for that week.
-- **When does it end?** The circle turns kind when all six deeds are kind, and breaks when just one neighbor still does harm.
+- **When does it end?** The circle turns kind when all six deeds are kind, and breaks when harm remains and no version would win a promise. Several may be left, and may still show revenge. The warning, the last page and its portrait show them all.
 - **What if it takes longer than par?** Once the week's number is above par, the notebook says "Past the perfect 3 weeks. Can all six still be kind?", with that quarrel's number.
 - **Who started it?** For each week, the last page names the first neighbor whom that version showed attacking.
 - **What does a held key do?** U, W or a door's key acts once, until it's let go. An arrow goes on turning the wheel.
 - **Who gets the arrows?** The wheel does, after a click or a tap on a quarrel's tab too. Someone who reaches the tabs by the Tab key moves among them with the arrows.
 - **What's a double click on the wheel?** One tap. A tap does nothing if it comes down within half a second and 20 pixels of where the last was lifted, even if that one did nothing too. A drag always works. While one finger holds the wheel, the others are ignored, and they don't take over when it lifts.
+- **And on a door?** One knock. The browser decides what's a double click there.
 - **When does starting over ask first?** "Start over" always does. "Try it again" does on a broken circle, and says that Undo can take the last week back. On a kind circle it doesn't, since the medal is won.
 - **What about two tabs?** They share one game. If a tab hasn't yet heard of the other's save, a press that would change the game only brings it up to date.
 - **What if the saved progress has been edited?** Moves that the rules refuse change nothing, and Undo skips them. A best result that no game can have earns no medal, and the next real one replaces it. Neither brings a message, and nor does a name that the page doesn't know, unless it's the open quarrel.
@@ -50,6 +52,17 @@ The spec leaves these open, and this is what the page decides:
   - Text that isn't a JSON object, such as one that's cut short, can't be read at all, and the page starts afresh.
   - The page says "Some of your saved progress couldn't be read." until that's dismissed, or a promise or a week is saved. Undo, starting over and opening a quarrel leave it up. Those, and dismissing it, save what was read, so it doesn't come back after a reload, and it goes from other tabs.
   - Before the old text is replaced, it's set aside under "progress.unread". If there's no room for that, a save that was partly read is replaced anyway, and one that couldn't be read at all is left, so that saving fails.
+
+For homemade quarrels and links:
+
+- **Which tangles can be played?** Each neighbor is petty or cruel to any other, and some version has to win a promise. Par is the fewest weeks in which it can be turned kind. A tangle that equals one of the four is that quarrel.
+- **What does Your Own show?** The homemade quarrel that was last open, even with no move in it, or else the editor.
+- **What does the editor begin with?** The opening of the quarrel that's open. Nothing is saved until Play, and Cancel or Escape goes back to that quarrel just as it was. The game's keys do nothing meanwhile.
+- **What does it list?** The homemade quarrels that have a move or a medal, last opened first. One that's undone or started over, with no medal, leaves the list.
+- **What's a surprise?** A random tangle of the chosen par, other than the one in the editor.
+- **What's in a link?** The page's address, and `?quarrel=` with the initials of Agnes's to Fitz's targets, capital for cruel. It's followed once, and then taken out of the address. If it can't be played, the page opens as it would without it, and says so until that's dismissed or the page is reloaded.
+- **What about such a quarrel in a save?** It's an unknown one.
+- **Where do messages go?** In the page, which makes room for them, so they cover no words. Each has one button.
 
 ## What's proved
 
