@@ -37,7 +37,7 @@ pub fn Model.panels(self) -> List<Panel> {
     }
 
     found.push(Panel { doer, victim, harm, culprit, stamp })
-    if harm > 0 { culprits[victim] = doer }
+    if harm > (culprits[victim].map(other => harms[other]) else 0) { culprits[victim] = doer }
   }
 
   found

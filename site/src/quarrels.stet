@@ -16,8 +16,7 @@ Quarrel is Json
 pub fn Quarrel.next(self) -> Quarrel? { Quarrel.all.get(Int(self) + 1) }
 
 pub fn Quarrel.circle(self) -> Circle {
-  // All six begin in the quarrel, and each is the target of just one other. So in a telling, the
-  // first harm that someone suffers is the only one.
+  // All six begin in the quarrel, and each is the target of just one other.
   claim every doer: Neighbor { does_harm(result, doer) and result.deed(doer).target != doer }
   claim every victim: Neighbor {
     Neighbor.all.count(doer => result.deed(doer).target == victim) == 1

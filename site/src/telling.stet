@@ -9,7 +9,7 @@ pub table Reading | title: Str {
   kindness        | "Kindness"
 }
 
-// The provocation is the first earlier deed that harmed this one's doer, if the telling has one.
+// The provocation is the worst earlier deed that harmed this one's doer, and the earliest on a tie.
 pub data Scene { deed: Deed, provocation: Deed? }
 
 pub fn Scene.reading(self) -> Reading {
@@ -37,18 +37,23 @@ pub fn Telling.scene(self, doer: Neighbor) -> Scene {
       and suffered.target == doer
       and suffered.conduct != :kind
       and @place(suffered.doer) < @place(doer)
-      and not was_harmed_before(self, doer, @place(suffered.doer))
+      and every other: Neighbor {
+        rival = @circle.deed(other)
+        if @place(other) < @place(doer) and harms(rival, doer) {
+          outranks(suffered, @place(suffered.doer), rival, @place(other))
+        }
+      }
   }
 
-  deed = @circle.deed(doer)
+  var worst: Deed? = none
   for place in 0..@place(doer) {
     earlier = @circle.deed(@start.after(place))
-    if earlier.target == doer and earlier.conduct.harm > 0 {
-      return Scene { deed, provocation: earlier }
+    if earlier.target == doer and earlier.conduct.harm > (worst?.conduct.harm else 0) {
+      worst = earlier
     }
   }
 
-  Scene { deed, provocation: none }
+  Scene { deed: @circle.deed(doer), provocation: worst }
 }
 
 // The panels of the comic, from first to last.
@@ -81,11 +86,11 @@ pub fn Telling.scenes(self) -> List<Scene> {
     if scene.deed.conduct == :kind { scene.reading() is :kindness | :patience }
   }
 
-  // A neighbor who was harmed is patient if they pass on less than they first suffered, and takes
-  // revenge if they pass on as much or more. The panel names whoever did that first harm.
+  // A neighbor who was harmed is patient if they pass on less than the worst they suffered, and
+  // takes revenge if they pass on as much or more. The panel names whoever first did that much.
   claim every i in 0..6 {
     every j in 0..i {
-      if is_first_harm(result, j, result[i].deed.doer) {
+      if is_worst_harm(result, j, i) {
         is_milder = is_milder_than(result[i].deed.conduct, result[j].deed.conduct)
         result[i].provocation == result[j].deed
           and result[i].reading() == if is_milder { :patience } else { :revenge }
@@ -111,10 +116,19 @@ spec fn harms(deed: Deed, victim: Neighbor) -> Bool {
   deed.target == victim and deed.conduct != :kind
 }
 
-spec fn is_first_harm(scenes: [Scene], place: Int, victim: Neighbor) -> Bool {
-  0 <= place < scenes.size
-    and harms(scenes[place].deed, victim)
-    and every earlier in 0..place { not harms(scenes[earlier].deed, victim) }
+// Whether the scene at `place` is the one that the scene at `answer` is judged against.
+spec fn is_worst_harm(scenes: [Scene], place: Int, answer: Int) -> Bool {
+  if not (0 <= place < answer < scenes.size) { return false }
+  (deed, victim) = (scenes[place].deed, scenes[answer].deed.doer)
+  harms(deed, victim) and every other in 0..answer {
+    if harms(scenes[other].deed, victim) { outranks(deed, place, scenes[other].deed, other) }
+  }
+}
+
+// It's worse than its rival, or else as bad and no later.
+spec fn outranks(deed: Deed, place: Int, rival: Deed, rival_place: Int) -> Bool {
+  is_milder_than(rival.conduct, deed.conduct)
+    or (rival.conduct == deed.conduct and place <= rival_place)
 }
 
 // This doesn't read the table of harms, so a slip in that table can't hide here.

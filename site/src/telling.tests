@@ -25,3 +25,20 @@ test "a kindness provokes nobody" {
   expect telling.scene(:agnes).reading() == :kindness
   expect telling.scene(:cleo).reading() == :attack
 }
+
+test "someone who's harmed several times is judged against the worst, and the earliest on a tie" {
+  circle = Circle {
+    targets: [:fitz, :fitz, :fitz, :fitz, :fitz, :agnes],
+    conducts: [:petty, :cruel, :cruel, :petty, :petty, :petty],
+  }
+
+  scenes = Neighbor.all.map(start => Telling { circle, start }.scene(:fitz))
+  expect scenes.filter_map(scene => scene.provocation?.doer) == [:boris, :boris, :cleo, :dev, :edie]
+  expect scenes.map(scene => scene.reading())
+    == [:patience, :patience, :patience, :revenge, :revenge, :attack]
+}
+
+test "a tie goes to the harm that's told first, and not to the first in the week" {
+  circle = Circle { targets: [:boris, :cleo, :dev, :edie, :fitz, :boris], conducts: [:petty; 6] }
+  expect Telling { circle, start: :fitz }.scene(:boris).provocation?.doer is some(:fitz)
+}
