@@ -1,5 +1,7 @@
 // The quarrel as it really is: six deeds that repeat, with no beginning.
 import ./neighbors { Neighbor }
+import ./telling { Telling }
+import ./verdict { hear, wins_a_promise }
 
 pub table Conduct | harm: Int {
   kind            | 0
@@ -39,22 +41,21 @@ pub fn Circle.harm(self) -> Int {
   agnes.harm + boris.harm + cleo.harm + dev.harm + edie.harm + fitz.harm
 }
 
-// With one quarreler left, the harm no longer goes round, but no version can reach them either.
-pub type Ending = kind | broken(holdout: Neighbor)
+// A circle breaks when harm remains, and no version can reach those who do it.
+pub type Ending = kind | broken(holdouts: List<Neighbor>)
 
 pub fn Circle.ending(self) -> Ending? {
   // An ending is declared as soon as it's due, and no sooner.
-  claim (result is some(:kind)) == every doer: Neighbor { not does_harm(self, doer) }
-  claim every holdout: Neighbor {
-    (result == some(:broken(holdout)))
-      == every doer: Neighbor { does_harm(self, doer) == (doer == holdout) }
+  claim (result is none) == any start: Neighbor {
+    any door: Neighbor { hear(Telling { circle: self, start }, door) == :softens }
   }
 
-  match @quarrelers() {
-    [] => Ending.kind
-    [holdout] => Ending.broken(holdout)
-    else => none
-  }
+  claim (result is some(:kind)) == every doer: Neighbor { not does_harm(self, doer) }
+  claim if result is some(:broken(holdouts)) { holdouts == @quarrelers() }
+
+  if Neighbor.all.any(start => wins_a_promise(Telling { circle: self, start })) { return none }
+  holdouts = @quarrelers()
+  if holdouts.is_empty() { Ending.kind } else { Ending.broken(holdouts) }
 }
 
 pub spec fn does_harm(circle: Circle, doer: Neighbor) -> Bool {

@@ -48,9 +48,11 @@ pub view Epilogue(ending: Ending) {
 pub view Moral(ending: Ending) {
   match ending {
     :kind => "Six neighbors still do six things to one another every week. Begin wherever you like: there’s nobody left to blame."
-    :broken(
-      holdout
-    ) => "The harm no longer comes round. But {holdout.title} is still at it, and with nobody to share the blame, won’t hear any version at all."
+    :broken(holdouts) => if holdouts.size == 1 {
+      "The harm no longer comes round. But {names(holdouts)} is still at it, and with nobody to share the blame, won’t hear any version at all."
+    } else {
+      "{names(holdouts)} are still at it, round and round. Every version blames just one of them, so nobody will soften."
+    }
   }
 }
 
@@ -71,7 +73,7 @@ view GroupPortrait(ending: Ending) {
   >
     <path class="ground" d="M-5 132h510v30H-5z"/>
     for who in Neighbor.all {
-      is_holdout = ending == :broken(who)
+      is_holdout = ending is :broken(holdouts) and holdouts.has(who)
       <g transform="translate({48 + Int(who) * 80} 68)">
         reach = if is_holdout { 22 } else { 39 }
         <Arm who={who} x={-reach} y={48}/>

@@ -17,6 +17,9 @@ pub view Help(on.close) {
       <ul>
         for reading in Reading.all { <Legend reading={reading}/> }
       </ul>
+      <p>
+        "Someone who’s been harmed several times is judged against the worst of those harms, or the earliest on a tie."
+      </p>
       <ol>
         <li>
           <b>"Turn the wheel"</b>
@@ -32,7 +35,7 @@ pub view Help(on.close) {
         </li>
         <li>
           <b>"Leave nobody behind."</b>
-          " With one quarreler left, the circle breaks. If the last ones soften together, it turns kind."
+          " If harm remains and no version would win a promise, the circle breaks, whether one quarreler is left or several. If the last ones soften together, it turns kind."
         </li>
       </ol>
       <details><summary>"Keys"</summary><shortcuts.Sheet commands={commands.all}/></details>

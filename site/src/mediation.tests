@@ -30,11 +30,22 @@ test "the circle turns kind if the last ones soften together, and breaks if one 
 
   var hasty = copy mediation
   play_week(edit hasty, :dev, [:dev])
-  expect hasty.circle().ending() == some(:broken(:fitz))
+  expect hasty.circle().ending() == some(:broken([:fitz]))
 
   play_week(edit mediation, :dev, [:dev, :fitz])
   expect mediation.circle().ending() is some(:kind)
   expect mediation.past.size == 3
+}
+
+test "the circle breaks with several left, if every version would blame just one of them" {
+  targets: [Neighbor; 6] = [:boris, :agnes, :agnes, :agnes, :agnes, :agnes]
+  var mediation = Mediation(Circle { targets, conducts: [:petty; 6] })
+  play_week(edit mediation, :agnes, [:cleo, :dev, :edie])
+  expect mediation.circle().ending() is none
+
+  play_week(edit mediation, :agnes, [:fitz])
+  expect mediation.circle().ending() == some(:broken([:agnes, :boris]))
+  expect mediation.week.version.scene(:boris).reading() == :revenge
 }
 
 // Each week's beginning and doors, worked out apart from the hints.

@@ -63,9 +63,14 @@ view Advice() {
     <Moral ending={ending}/>
   } else if game.wants_hint {
     <b>"Hint: "</b> {hint(game.talks)}
-  } else if game.talks.week.outcome().ending() is some(:broken(holdout)) {
-    <b>"That leaves only {holdout.title}."</b>
-    " If the week passes now, there’ll be nobody to share the blame, and the circle will break."
+  } else if game.talks.week.outcome().ending() is some(:broken(holdouts)) {
+    if holdouts.size == 1 {
+      <b>"That leaves only {names(holdouts)}."</b>
+      " If the week passes now, there’ll be nobody to share the blame, and the circle will break."
+    } else {
+      <b>"That leaves {names(holdouts)}."</b>
+      " If the week passes now, every version will blame just one of them, and the circle will break."
+    }
   } else if game.talks.week.outcome().ending() is some(:kind) {
     <b>"That’s everyone!"</b> " Let the week pass, and see what they do."
   } else if game.is_settled {

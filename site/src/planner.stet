@@ -57,7 +57,7 @@ fn Planner.weeks_needed(edit self, circle: Circle) -> Int {
   decreases (circle.harm(), 1)
   claim is_fewest(circle, result)
 
-  if circle.ending() is some(:kind) { return 0 }
+  if circle.harm() == 0 { return 0 }
   if @known.get(circle) is some(weeks) { return weeks }
   weeks = @plan(Week { version: Telling { circle, start: :agnes } })?.weeks else hopeless
   @known[circle] = weeks

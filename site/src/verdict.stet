@@ -49,6 +49,12 @@ pub fn hear(version: Telling, listener: Neighbor) -> Verdict {
   if has_company { :softens } else { :rejects }
 }
 
+pub fn wins_a_promise(version: Telling) -> Bool {
+  claim result == any door: Neighbor { hear(version, door) == :softens }
+
+  Neighbor.all.count(neighbor => is_blamed(version, neighbor)) > 1
+}
+
 // The comic, the line of blame and the answer at the door never contradict one another.
 pub proof fn doors_agree_with_the_comic(version: Telling, who: Neighbor) {
   spec panel = version.scenes()[version.place(who)]
@@ -63,12 +69,17 @@ pub proof fn someone_is_blamed(version: Telling) {
   claim blamed(version).is_empty() == (version.circle.ending() is some(:kind))
 }
 
-// The page declares an ending only when there's nothing left to do, and nobody is taking revenge.
+// The page declares an ending only when there's nothing left to do.
 pub proof fn endings_are_final(version: Telling, who: Neighbor) {
   claim if version.circle.ending() is not none { hear(version, who) != :softens }
-  claim if version.circle.ending() is not none { version.scene(who).reading() != :revenge }
   claim if version.circle.ending() == some(:kind) { version.scene(who).reading() == :kindness }
-  claim if version.circle.ending() == some(:broken(who)) { hear(version, who) == :rejects }
+
+  // In a broken circle, every version blames just one. If only one is left, nobody takes revenge.
+  claim if version.circle.ending() is some(:broken(holdouts)) {
+    blamed(version).size == 1
+      and (holdouts != [who] or hear(version, who) == :rejects)
+      and (holdouts.size > 1 or version.scene(who).reading() != :revenge)
+  }
 }
 
 pub spec fn looks_unprovoked(version: Telling, doer: Neighbor) -> Bool {
