@@ -4,9 +4,10 @@ import ./circle { Circle, does_harm }
 import ./mediation { Mediation, Week, could_pass, is_fair }
 import ./neighbors { Neighbor }
 import ./telling { Telling }
-import ./verdict { hear }
+import ./verdict { hear, wins_a_promise }
 
 part proofs/planner
+part proofs/never_stuck
 
 // What to do this week, and how many weeks it all takes, counting this one.
 pub data Plan { week: Week, weeks: Int }
@@ -18,6 +19,19 @@ pub type Planner { known: Map<Circle, Int> }
 const hopeless = 99
 
 pub fn Planner.new() -> Planner { Planner { known: Map() } }
+
+// A circle's par.
+pub fn fewest_weeks(circle: Circle) -> Int {
+  proved require circle.ending() is none
+
+  // It can be turned kind in exactly this many weeks, and never sooner.
+  claim can_turn_kind(circle, result) and 0 < result <= 12
+  claim every fewer in 0..result { not can_turn_kind(circle, fewer) }
+
+  proof is_never_stuck(circle)
+  var planner = Planner()
+  planner.weeks_needed(circle)
+}
 
 // The best way to go on from a week that may have begun. It's none if every way breaks the circle.
 pub fn Planner.plan(edit self, so_far: Week) -> Plan? {

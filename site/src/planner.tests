@@ -32,3 +32,11 @@ test "a circle that hasn't broken can always be turned kind" {
     }
   }
 }
+
+test "par is found when several pick on one" {
+  targets: [Neighbor; 6] = [:boris, :agnes, :agnes, :agnes, :agnes, :agnes]
+  var circle = Circle { targets, conducts: [:petty; 6] }
+  expect fewest_weeks(circle) == 2
+  circle.conducts[0] = :cruel
+  expect fewest_weeks(circle) == 3
+}
