@@ -3,7 +3,7 @@ import test_tabs { css, open_tab, wait }
 import ./casefile { Casefile, Progress }
 import ./neighbors { Neighbor }
 import ./playing { begins_on, habits, knock, open_with }
-import ./quarrels { Quarrel }
+import ./quarrels { Quarrel, the_four }
 
 with test_tabs
 
@@ -38,12 +38,13 @@ test "the page fits a phone, a tablet and a laptop" {
 }
 
 test "whatever a tooltip says is on a button, or is written out for the keyboard to reach" {
-  quarrel = Quarrel.all[each(0..Quarrel.all.size)]
-  weeks = quarrel.par + each(0, 2)
+  place = each(0..the_four.size)
+  quarrel = the_four[place]
+  weeks = quarrel.par() + each(0, 2)
   tab = open_tab("/")
   casefile = json.encode(Casefile { best_weeks: weeks })
-  tab.store(:local, "progress", "\{\"casefiles\":\{\"{quarrel.name}\":{casefile}\}\}")
-  for _ in 0..Int(quarrel) { tab.press_in(css("[role=tab][aria-selected=true]"), "right") }
+  tab.store(:local, "progress", "\{\"casefiles\":\{\"{quarrel.key()}\":{casefile}\}\}")
+  for _ in 0..place { tab.press_in(css("[role=tab][aria-selected=true]"), "right") }
 
   // The medal has the only tooltip that the focus can't reach.
   out_of_reach = css("[data-tip]:not(button)")

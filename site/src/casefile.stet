@@ -33,7 +33,7 @@ pub fn Progress.restored(quarrel: Quarrel, take casefiles: Map<Text, Casefile>) 
 }
 
 fn Progress.casefile(self, quarrel: Quarrel) -> Casefile {
-  @casefiles.get(quarrel.name) else Casefile {}
+  @casefiles.get(quarrel.key()) else Casefile {}
 }
 
 // The result that earns a medal. Saved text may hold any number, and an impossible one is ignored.
@@ -99,7 +99,7 @@ pub fn Progress.add(edit self, move: Move) {
   if not make(edit mediation, move) { return }
 
   best = @best_weeks(@quarrel)
-  edit casefile = @casefiles.get_or_insert(@quarrel.name, Casefile {})
+  edit casefile = @casefiles.get_or_insert(@quarrel.key(), Casefile {})
   casefile.moves.push(move)
   if mediation.circle().ending() is some(:kind) {
     proof par_is_never_beaten(old @quarrel, mediation)
@@ -128,7 +128,7 @@ pub fn Progress.undo(edit self) {
   claim @best_weeks(@quarrel) == old @best_weeks(@quarrel)
 
   opening = @quarrel.circle()
-  if edit @casefiles.get(@quarrel.name) is some(casefile) {
+  if edit @casefiles.get(@quarrel.key()) is some(casefile) {
     casefile.moves.truncate(last_change(opening, casefile.moves) else 0)
   }
 }
@@ -161,7 +161,7 @@ pub fn Progress.start_over(edit self, quarrel: Quarrel) {
   claim @best_weeks(quarrel) == old @best_weeks(quarrel)
   claim keeps_the_rest(old self, self, quarrel)
 
-  if edit @casefiles.get(quarrel.name) is some(casefile) { casefile.moves.clear() }
+  if edit @casefiles.get(quarrel.key()) is some(casefile) { casefile.moves.clear() }
 }
 
 fn make(edit mediation: Mediation, move: Move) -> Bool {

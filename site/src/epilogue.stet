@@ -30,7 +30,7 @@ pub view Epilogue(ending: Ending) {
         for index, week in game.talks.past key index { <Recap number={index + 1} week={week}/> }
       </ol>
       if ending is :kind {
-        <Score weeks={game.talks.past.size} par={game.quarrel.par}/>
+        <Score weeks={game.talks.past.size} par={game.quarrel.par()}/>
       }
       <div class="row">
         <button on.click={game.show_epilogue(false)}>"See the street"</button>

@@ -1,4 +1,4 @@
-import ./quarrels { Quarrel }
+import ./quarrels { Quarrel, the_four }
 
 fn play_week(edit mediation: Mediation, start: Neighbor, doors: [Neighbor]) {
   for door in doors { expect mediation.knock(start, door) }
@@ -71,14 +71,15 @@ fn quickest_game(quarrel: Quarrel) -> List<(Neighbor, List<Neighbor>)> {
       (:cleo, [:cleo, :dev, :fitz, :boris]),
       (:cleo, [:cleo, :fitz, :boris]),
     ]
+    :homemade(_) => panic("only the four were worked out by hand")
   }
 }
 
 test "each quarrel can be turned kind in its par" {
-  quarrel = Quarrel.all[each(0..Quarrel.all.size)]
+  quarrel = the_four[each(0..the_four.size)]
   var mediation = Mediation(quarrel.circle())
   for (start, doors) in quickest_game(quarrel) { play_week(edit mediation, start, doors) }
 
   expect mediation.circle().ending() is some(:kind)
-  expect mediation.past.size == quarrel.par
+  expect mediation.past.size == quarrel.par()
 }

@@ -1,8 +1,8 @@
 import ./circle { Conduct }
-import ./quarrels { Quarrel }
+import ./quarrels { Quarrel, the_four }
 
 test "each quarrel is one circle of harm, which passes through all six" {
-  circle = Quarrel.all[each(0..Quarrel.all.size)].circle()
+  circle = the_four[each(0..the_four.size)].circle()
   var met = Set<Neighbor>(), who = Neighbor.agnes
   for _ in 0..6 {
     who = circle.deed(who).target
@@ -13,15 +13,15 @@ test "each quarrel is one circle of harm, which passes through all six" {
 }
 
 test "each quarrel's par is the fewest weeks that it can take" {
-  for quarrel in Quarrel.all {
+  for quarrel in the_four {
     var planner = Planner()
-    expect planner.weeks_needed(quarrel.circle()) == quarrel.par
+    expect planner.weeks_needed(quarrel.circle()) == quarrel.par()
   }
 }
 
 test "a circle that hasn't broken can always be turned kind" {
   set_time_limit(120s)
-  for quarrel in Quarrel.all {
+  for quarrel in the_four {
     var planner = Planner(), circle = quarrel.circle()
     for number in 0..729 {
       for seat in 0..6 {

@@ -2,42 +2,97 @@
 import json { Json }
 import ./circle { Circle, does_harm }
 import ./neighbors { Neighbor }
+import ./planner { fewest_weeks }
+import ./tangle { has_one_spelling, is_playable, read_tangle, spell }
 
-// Par is the fewest weeks in which the circle can be turned kind.
-pub table Quarrel | title: Str        | par: Int {
-  usual_week      | "The Usual Week"  | 3
-  short_fuses     | "Short Fuses"     | 2
-  bad_blood       | "Bad Blood"       | 3
-  long_grudge     | "The Long Grudge" | 4
+// A homemade quarrel is known by its spelling, and a save that has any other text can't be read.
+pub type Letters = Text where is_homemade(it)
+
+pub table Quarrel            | title: Str {
+  usual_week                 | "The Usual Week"
+  short_fuses                | "Short Fuses"
+  bad_blood                  | "Bad Blood"
+  long_grudge                | "The Long Grudge"
+  homemade(letters: Letters) | "Your Own"
 }
 
 Quarrel is Json
 
-pub fn Quarrel.next(self) -> Quarrel? { Quarrel.all.get(Int(self) + 1) }
+pub const the_four: [Quarrel; 4] = [:usual_week, :short_fuses, :bad_blood, :long_grudge]
+
+const four_tangles = [
+  Circle {
+    targets: [:cleo, :dev, :fitz, :agnes, :boris, :edie],
+    conducts: [:petty, :cruel, :petty, :petty, :petty, :cruel],
+  },
+  Circle {
+    targets: [:cleo, :fitz, :boris, :agnes, :dev, :edie],
+    conducts: [:petty, :cruel, :petty, :cruel, :cruel, :petty],
+  },
+  Circle {
+    targets: [:boris, :dev, :agnes, :fitz, :cleo, :edie],
+    conducts: [:cruel, :cruel, :cruel, :petty, :petty, :petty],
+  },
+  Circle {
+    targets: [:boris, :cleo, :edie, :agnes, :fitz, :dev],
+    conducts: [:cruel, :cruel, :cruel, :petty, :cruel, :cruel],
+  },
+]
+
+fn is_homemade(letters: Str) -> Bool {
+  read_tangle(letters) is some(tangle) and is_playable(tangle) and not four_tangles.has(tangle)
+}
+
+// A tangle that equals one of the four is that quarrel.
+pub fn Quarrel.from_tangle(tangle: Circle) -> Quarrel? {
+  claim (result is not none) == is_playable(tangle)
+  claim if result is some(quarrel) { quarrel.circle() == tangle }
+
+  if not is_playable(tangle) { return none }
+  if four_tangles.find(tangle) is some(place) { return the_four[place] }
+  proof has_one_spelling(tangle, spell(tangle))
+  Quarrel.homemade(spell(tangle))
+}
+
+// What its casefile is saved under.
+pub fn Quarrel.key(self) -> Text {
+  match self {
+    :usual_week => "usual_week"
+    :short_fuses => "short_fuses"
+    :bad_blood => "bad_blood"
+    :long_grudge => "long_grudge"
+    :homemade(letters) => letters
+  }
+}
+
+pub fn Quarrel.next(self) -> Quarrel? { the_four.get((try the_four.find(self)) + 1) }
 
 pub fn Quarrel.circle(self) -> Circle {
-  // All six begin in the quarrel, and each is the target of just one other.
+  // All six begin in the quarrel, and it hasn't ended.
   claim every doer: Neighbor { does_harm(result, doer) and result.deed(doer).target != doer }
-  claim every victim: Neighbor {
+  claim result.ending() is none
+
+  // In the four, each is the target of just one other, so nobody is harmed twice in a telling.
+  claim self is :homemade(_) or every victim: Neighbor {
     Neighbor.all.count(doer => result.deed(doer).target == victim) == 1
   }
 
   match self {
-    :usual_week => Circle {
-      targets: [:cleo, :dev, :fitz, :agnes, :boris, :edie],
-      conducts: [:petty, :cruel, :petty, :petty, :petty, :cruel],
-    }
-    :short_fuses => Circle {
-      targets: [:cleo, :fitz, :boris, :agnes, :dev, :edie],
-      conducts: [:petty, :cruel, :petty, :cruel, :cruel, :petty],
-    }
-    :bad_blood => Circle {
-      targets: [:boris, :dev, :agnes, :fitz, :cleo, :edie],
-      conducts: [:cruel, :cruel, :cruel, :petty, :petty, :petty],
-    }
-    :long_grudge => Circle {
-      targets: [:boris, :cleo, :edie, :agnes, :fitz, :dev],
-      conducts: [:cruel, :cruel, :cruel, :petty, :cruel, :cruel],
-    }
+    :usual_week => four_tangles[0]
+    :short_fuses => four_tangles[1]
+    :bad_blood => four_tangles[2]
+    :long_grudge => four_tangles[3]
+    :homemade(letters) => read_tangle(letters) else panic("Letters always spell a tangle")
+  }
+}
+
+// The fewest weeks in which the circle can be turned kind. For a homemade one that takes a search,
+// of some milliseconds.
+pub fn Quarrel.par(self) -> Int {
+  match self {
+    :usual_week | :bad_blood => 3
+    :short_fuses => 2
+    :long_grudge => 4
+    :homemade(_) => fewest_weeks(@circle())
   }
 }

@@ -1,6 +1,7 @@
 // A save that's damaged keeps all that can be read.
 import test_tabs { BrowserTab, css }
 import ./playing { habits, open_with, shows_loss }
+import ./quarrels { the_four }
 
 const misspelled = `{"quarrel":"short_fuses","casefiles":{"usual_week":{"moves":[],"best_weeks":3},"short_fuses":{"moves":[{"knock":["agnes","boris"]},"end_week",{"knock":["agnes","borris"]},{"knock":["agnes","agnes"]}],"best_weeks":2},"bad_blood":{"moves":[{"knock":["boris","cleo"]},"end_week"],"best_weeks":"eight"}}}`
 
@@ -99,7 +100,7 @@ fn casefile_part(issue: Issue, damage: Damage) -> Part {
 }
 
 fn save_text(quarrel: Str, casefiles: [Text]) -> Text {
-  members = List.filled_by(4, issue => "\"{Quarrel.all[issue].name}\":{casefiles[issue]}")
+  members = List.filled_by(4, issue => "\"{the_four[issue].name}\":{casefiles[issue]}")
   "\{\"quarrel\":{quarrel},\"casefiles\":\{{members.join(",")}\}\}"
 }
 
@@ -107,7 +108,7 @@ fn save_part(open: Issue, open_damage: Junk?, damage: [Damage; 4]) -> Part {
   quarrel = if open_damage is some(junk) {
     Part { damaged: junk.written, left: `"usual_week"` }
   } else {
-    sound(json.encode(Quarrel.all[open]))
+    sound(json.encode(the_four[open]))
   }
 
   casefiles = List.filled_by(4, issue => casefile_part(issue, damage[issue]))

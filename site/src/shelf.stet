@@ -2,7 +2,7 @@
 import icons { Icon }
 import widgets/tabs
 import ./game
-import ./quarrels { Quarrel }
+import ./quarrels { Quarrel, the_four }
 
 pub view Shelf() {
   // A tab that has the focus takes the arrows, so a click leaves the focus just outside the tabs. A
@@ -12,15 +12,15 @@ pub view Shelf() {
       id="quarrels"
       class="shelf"
       aria-label="Quarrels"
-      items={Quarrel.all}
+      items={the_four}
       selected={game.quarrel}
       on.select={game.open_quarrel(value)}
       on.mousedown.prevent={Window.focus("bookcase")}
     >
       view label(quarrel) {
-        "{Int(quarrel) + 1}. {quarrel.title}"
+        if the_four.find(quarrel) is some(place) { "{place + 1}. {quarrel.title}" }
         if game.best_weeks(quarrel) is some(weeks) {
-          <Medal weeks={weeks} is_par={weeks == quarrel.par}/>
+          <Medal weeks={weeks} is_par={weeks == quarrel.par()}/>
         }
       }
     </tabs.Tabs>
