@@ -5,7 +5,7 @@ import ./circle { Circle }
 import ./mediation { Mediation, Week }
 import ./neighbors { Neighbor }
 import ./par { is_possible_result, par_is_never_beaten }
-import ./quarrels { Quarrel }
+import ./quarrels { Quarrel, homemade_named }
 import ./telling { Telling }
 import ./verdict { hear }
 
@@ -15,10 +15,12 @@ Move is Json
 pub data Casefile { moves: List<Move> = [], best_weeks: Int? = none }
 Casefile is Json
 
-// The quarrel that's open, and each one's casefile under its name. Only the methods here change it.
+// The quarrel that's open, and each one's casefile under its key. Only the methods here change it.
 pub type Progress {
   pub readonly quarrel: Quarrel = :usual_week,
   casefiles: Map<Text, Casefile> = Map(),
+  // The keys of homemade quarrels, last opened first.
+  recent: List<Text> = [],
 }
   // No method, even one that's added later, takes a medal away or makes it worse.
   claim every method { keeps_medals(old self, self) }
@@ -28,8 +30,12 @@ pub Progress is Json
 pub fn Progress.new() -> Progress { Progress {} }
 
 // For a save that has to be read a part at a time.
-pub fn Progress.restored(quarrel: Quarrel, take casefiles: Map<Text, Casefile>) -> Progress {
-  Progress { quarrel, casefiles }
+pub fn Progress.restored(
+  quarrel: Quarrel,
+  take casefiles: Map<Text, Casefile>,
+  take recent: List<Text>,
+) -> Progress {
+  Progress { quarrel, casefiles, recent }
 }
 
 fn Progress.casefile(self, quarrel: Quarrel) -> Casefile {
@@ -69,9 +75,37 @@ fn Casefile.replay(self, opening: Circle) -> Mediation {
 }
 
 pub fn Progress.open(edit self, quarrel: Quarrel) {
-  claim identical(self, Progress { ..old self, quarrel })
+  claim identical(self, Progress { ..old self, quarrel, recent: @recent })
+
+  // One that's left for another without a move will never be listed, so it isn't kept.
+  latest = if quarrel is :homemade(_) { some(quarrel) } else { @last_homemade() }
+  if latest is some(first) {
+    @recent = [first.key()] + @recent.filter(key => key != first.key() and @casefiles.has(key))
+  }
 
   @quarrel = quarrel
+}
+
+pub fn Progress.last_homemade(self) -> Quarrel? {
+  if @quarrel is :homemade(_) { return @quarrel }
+  homemade_named(try @recent.first_where(key => homemade_named(key) is not none))
+}
+
+// The homemade quarrels that have a move or a medal, last opened first. If a damaged save has lost
+// one's place, it comes after the rest.
+pub fn Progress.collection(self) -> List<Quarrel> {
+  var keys = Set<Text>(), found = List<Quarrel>()
+  for key in [@quarrel.key()] + @recent + @casefiles.keys() { keys.add(key) }
+  for key in keys {
+    quarrel = homemade_named(key) else continue
+    if @has_move_or_medal(quarrel) { found.push(quarrel) }
+  }
+
+  found
+}
+
+fn Progress.has_move_or_medal(self, quarrel: Quarrel) -> Bool {
+  @casefile(quarrel).replay(quarrel.circle()).has_begun() or @best_weeks(quarrel) is not none
 }
 
 // A move that changes nothing isn't kept.

@@ -54,6 +54,9 @@ pub fn Quarrel.from_tangle(tangle: Circle) -> Quarrel? {
   Quarrel.homemade(spell(tangle))
 }
 
+// The homemade quarrel that's saved under this key. Any other is one of the four, or unknown.
+pub fn homemade_named(key: Str) -> Quarrel? { Quarrel.homemade(try Letters.of(key)) }
+
 // What its casefile is saved under.
 pub fn Quarrel.key(self) -> Text {
   match self {

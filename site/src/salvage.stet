@@ -18,7 +18,7 @@ const forgiving = json.Options { allow_duplicates: true, keep_deeper_raw: true }
 
 fn salvage(text: Str) -> Progress? {
   save = json.parse_with(text, forgiving) catch _ { return none }
-  var quarrel = Quarrel.usual_week, casefiles = Map<Text, Casefile>()
+  var quarrel = Quarrel.usual_week, casefiles = Map<Text, Casefile>(), recent = List<Text>()
   for part in try save.root().as_object() {
     if part.name == "quarrel" and readable<Quarrel>(part.value) is some(open) { quarrel = open }
     if part.name == "casefiles" {
@@ -26,9 +26,11 @@ fn salvage(text: Str) -> Progress? {
         salvage_casefile(edit casefiles.get_or_insert(entry.name, Casefile {}), entry.value)
       }
     }
+
+    if part.name == "recent" and part.value.as_list() is some(keys) { recent = readable_keys(keys) }
   }
 
-  Progress.restored(quarrel, casefiles)
+  Progress.restored(quarrel, casefiles, recent)
 }
 
 fn salvage_casefile(edit casefile: Casefile, saved: Node) {
@@ -49,6 +51,13 @@ fn readable_moves(saved: json.Items) -> List<Move> {
   for move in saved { moves.push(readable<Move>(move) else break) }
 
   moves
+}
+
+fn readable_keys(saved: json.Items) -> List<Text> {
+  var keys = List<Text>()
+  for key in saved { keys.push(readable<Text>(key) else continue) }
+
+  keys
 }
 
 fn members(saved: Node) -> json.Members { saved.as_object() else json.no_members }

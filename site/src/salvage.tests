@@ -147,6 +147,21 @@ test "a repeated name, a deep value or an unknown quarrel spoils nothing beside 
     == json.decode<Progress>(save.replace("PART", left))
 }
 
+test "each homemade quarrel is read separately, and one that can't be played is unknown" {
+  save = `{"quarrel":{"homemade":"cCdaaa"},"casefiles":{"baaaaa":{"moves":[],"best_weeks":3},"cCdaaa":{"moves":[{"knock":["agnes","agnes"]},"end_week"]}},"recent":["cCdaaa","baaaaa"]}`
+  (part, damaged, left) = each(
+    (`{"homemade":"cCdaaa"}`, `{"homemade":"bcdefa"}`, `"usual_week"`),
+    (`{"homemade":"cCdaaa"}`, `{"homemade":"aaaaaa"}`, `"usual_week"`),
+    (`{"moves":[],"best_weeks":3}`, "7", "\{\}"),
+    (`"best_weeks":3`, `"best_weeks":"three"`, `"best_weeks":null`),
+    (`,"end_week"`, `,"end_weak"`, ""),
+    (`["cCdaaa",`, `[7,"cCdaaa",`, `["cCdaaa",`),
+    (`["cCdaaa","baaaaa"]`, "true", "[]"),
+  )
+  expect is_damaged(save.replace(part, damaged))
+  expect read_save(save.replace(part, damaged)) == json.decode<Progress>(save.replace(part, left))
+}
+
 expect read_save(`{"quarrel":"bad_blood","casefiles":7}`)?.quarrel is some(:bad_blood)
 expect read_save(each("", "null", "[]", `{"quarrel":`)) is none
 
