@@ -6,11 +6,11 @@ import ./blame { Blame }
 import ./casefile { Progress }
 import ./comic { Comic }
 import ./commands
-import ./damage_notice { DamageNotice }
 import ./epilogue { Epilogue }
 import ./game
 import ./help { Help }
 import ./notebook { Notebook }
+import ./notices { Notices }
 import ./shelf { Shelf }
 import ./street { Street }
 import ./wheel { Wheel }
@@ -33,6 +33,7 @@ view Page() {
       <Shelf/>
       <button on.click={@is_help_open = true}>"How to play"</button>
     </header>
+    <Notices/>
     <tabs.Panel id="quarrels">
       <div class="spread">
         <div class="desk">
@@ -50,7 +51,6 @@ view Page() {
     </tabs.Panel>
     if game.is_epilogue_open and game.ending is some(ending) { <Epilogue ending={ending}/> }
     if @is_help_open { <Help on.close={@is_help_open = false}/> }
-    <DamageNotice/>
     <dialog.ConfirmDialog/>
     <tooltips.Tooltips/>
   </main>

@@ -13,7 +13,7 @@ pub data Visit { door: Neighbor, words: Text }
 
 const save_key = "progress"
 
-live saved = storage.slot(save_key, Progress(), from_text: read_save, on.outside_change: catch_up())
+live saved = storage.slot(save_key, Progress(), from_text: read_save, shows_notice: false, on.outside_change: catch_up())
 
 // The slot says nothing when text that it can't read comes in place of no save.
 live other_tabs = storage.watch(save_key, on.outside_change: look_for_damage())
@@ -22,6 +22,7 @@ pub live quarrel = @saved.value.quarrel
 pub live talks = @saved.value.talks()
 pub live has_begun = @talks.has_begun()
 pub live ending = @talks.circle().ending()
+pub live has_save_failed = @saved.has_failed
 
 pub var is_epilogue_open = false
 pub var wants_hint = false

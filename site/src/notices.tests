@@ -32,7 +32,7 @@ test "the message stays while moves can't be saved" {
 
 test "a message that's dismissed doesn't come back, and nothing more is lost" {
   tab = open_with(damaged)
-  tab.click(each("OK", "Dismiss"))
+  tab.click("OK")
   expect not shows_loss(tab)
   tab.reload()
   expect not shows_loss(tab) and habits(tab) == promised and tab.count(css(".medal")) == 1
@@ -43,7 +43,7 @@ test "dismissing the message keeps the moves that couldn't be saved" {
   tab = open_with(damaged)
   tab.set_storage_full(true)
   tab.press("w")
-  tab.click("OK")
+  tab.click(css(".message:first-of-type button"))
   expect tab.is_visible("Week 2") and not shows_loss(tab)
   tab.set_storage_full(false)
   tab.press("b")
@@ -90,4 +90,31 @@ test "no save, refused moves, impossible results and unknown names bring no mess
       )
     )
   )
+}
+
+test "a failed save is told until that's dismissed or a save works, and again the next time" {
+  (tab, words) = (open_tab("/"), "Your changes couldn't be saved on this device.")
+  for (is_full, key) in [(true, "a"), (false, "b"), (true, "e")] {
+    tab.set_storage_full(is_full)
+    tab.press(key)
+    expect tab.is_visible(words) == is_full
+    if is_full and each(false, true) {
+      tab.click("OK")
+      expect not tab.is_visible(words)
+    }
+  }
+}
+
+test "messages cover nothing, and have one button each" {
+  set_time_limit(120s)
+  (width, height) = each((390, 844), (1024, 700))
+  tab = open_with(damaged)
+  tab.resize(width, height)
+  tab.set_storage_full(true)
+  tab.press("b")
+  expect tab.texts(css(".message button")) == ["OK", "OK"]
+  for message in tab.bounding_boxes(css(".message")) {
+    expect 0.0 <= message.y and message.y + message.height <= F64(height)
+    expect not tab.bounding_boxes(css("main > header, .spread")).any(part => part.overlaps(message))
+  }
 }
