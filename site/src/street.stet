@@ -32,11 +32,14 @@ view Door(who: Neighbor, conduct: Conduct) {
     none
   }
 
+  // The rest of a double click would only talk over the reply.
+  fn is_repeat(click: PointerEvent) -> Bool { click.click_count > 1 and game.visit?.door == who }
+
   <button
     class="plain door"
     aria-label="Knock on {who.title}’s door"
     aria-describedby="habit-{who.name}"
-    on.click={game.knock(who)}
+    on.click={if not is_repeat(event) { game.knock(who) }}
   >
     <House who={who} conduct={conduct} answer={@answer}/>
     <span class="plate">

@@ -63,3 +63,12 @@ test "whoever is called on comes to the door, and so does everyone who has promi
     if who is :agnes | :boris | :edie { promised.push(who) }
   }
 }
+
+test "a double click on a door knocks once" {
+  tab = open_tab("/")
+  tab.double_click("Knock on Agnes’s door")
+  expect tab.texts(css(".speech"))
+    == ["Agnes: Oh dear. I do come across as rather a drip. I shall stick to tulips."]
+  tab.double_click("Knock on Boris’s door")
+  expect tab.has_text(css(".speech"), "one note only")
+}
