@@ -6,6 +6,7 @@ import ./blame { Blame }
 import ./casefile { Progress }
 import ./comic { Comic }
 import ./commands
+import ./editor { Editor }
 import ./epilogue { Epilogue }
 import ./game
 import ./help { Help }
@@ -25,7 +26,11 @@ view Page() {
   <main
     class="light"
     on.keydown={
-      if @keys.press(event, commands.all) is some(chosen) { commands.run(chosen, event.repeat) }
+      if game.is_editing {
+        if event.key == "Escape" { game.close_editor() }
+      } else if @keys.press(event, commands.all) is some(chosen) {
+        commands.run(chosen, event.repeat)
+      }
     }
   >
     <header>
@@ -35,23 +40,30 @@ view Page() {
     </header>
     <Notices/>
     <tabs.Panel id="quarrels">
-      <div class="spread">
-        <div class="desk">
-          <p class="premise">
-            "Six neighbors, and the same six deeds every week for years. You’re the mediator. "
-            <b>"Where does it begin?"</b>
-          </p>
-          <Wheel/>
-          <Blame/>
-        </div>
-        <div class="strip"><Comic version={game.version}/></div>
-        <div class="street"><Street/></div>
-        <div class="round"><Notebook/></div>
-      </div>
+      if game.is_editing { <Editor/> } else { <Spread/> }
     </tabs.Panel>
     if game.is_epilogue_open and game.ending is some(ending) { <Epilogue ending={ending}/> }
     if @is_help_open { <Help on.close={@is_help_open = false}/> }
     <dialog.ConfirmDialog/>
     <tooltips.Tooltips/>
   </main>
+}
+
+view Spread() {
+  <div class="spread">
+    <div class="desk">
+      <div class="tools">
+        <button class="small" on.click={game.open_editor()}>"New quarrel"</button>
+      </div>
+      <p class="premise">
+        "Six neighbors, and the same six deeds every week for years. You’re the mediator. "
+        <b>"Where does it begin?"</b>
+      </p>
+      <Wheel/>
+      <Blame/>
+    </div>
+    <div class="strip"><Comic version={game.version}/></div>
+    <div class="street"><Street/></div>
+    <div class="round"><Notebook/></div>
+  </div>
 }

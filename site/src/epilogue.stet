@@ -30,7 +30,7 @@ pub view Epilogue(ending: Ending) {
         for index, week in game.talks.past key index { <Recap number={index + 1} week={week}/> }
       </ol>
       if ending is :kind {
-        <Score weeks={game.talks.past.size} par={game.quarrel.par()}/>
+        <Score weeks={game.talks.past.size} par={game.par}/>
       }
       <div class="row">
         <button on.click={game.show_epilogue(false)}>"See the street"</button>
@@ -39,6 +39,10 @@ pub view Epilogue(ending: Ending) {
           <button class="primary end" on.click={game.open_quarrel(next)}>
             "Next: {next.title}"
           </button>
+        } else if game.quarrel is :homemade(_) {
+          <button class="primary end" on.click={game.open_editor()}>"New quarrel"</button>
+        } else {
+          <button class="primary end" on.click={game.open_your_own()}>"Next: Your Own"</button>
         }
       </div>
     </div>

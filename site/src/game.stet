@@ -19,10 +19,15 @@ live saved = storage.slot(save_key, Progress(), from_text: read_save, shows_noti
 live other_tabs = storage.watch(save_key, on.outside_change: look_for_damage())
 
 pub live quarrel = @saved.value.quarrel
+pub live par = @quarrel.par()
+pub live last_homemade = @saved.value.last_homemade()
 pub live talks = @saved.value.talks()
 pub live has_begun = @talks.has_begun()
 pub live ending = @talks.circle().ending()
 pub live has_save_failed = @saved.has_failed
+
+// The editor takes the open quarrel's place on the screen, and leaves its game alone.
+pub var is_editing = false
 
 pub var is_epilogue_open = false
 pub var wants_hint = false
@@ -52,8 +57,23 @@ pub fn is_won() -> Bool { @ending is some(:kind) }
 pub fn open_quarrel(chosen: Quarrel) {
   stay_put()
   @wants_hint = false
+  close_editor()
   set_damage_aside()
   @saved.change(it => it.open(chosen))
+}
+
+pub fn open_your_own() {
+  if @last_homemade is some(last) and not @is_editing { open_quarrel(last) } else { open_editor() }
+}
+
+pub fn open_editor() {
+  show_epilogue(false)
+  @is_editing = true
+}
+
+pub fn close_editor() {
+  if @is_editing { Window.scroll("html", 0, 0) }
+  @is_editing = false
 }
 
 pub fn turn_to(wanted: Int) {

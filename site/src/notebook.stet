@@ -17,12 +17,12 @@ pub view Notebook() {
         if game.ending is some(ending) { {headline(ending)} } else { "Week {@week}" }
       </h2>
       if game.ending is none {
-        <small>{challenge(@week, game.quarrel.par())}</small>
+        <small>{challenge(@week, game.par)}</small>
       }
     </header>
     <p class="advice"><Advice/></p>
     if game.best_weeks(game.quarrel) is some(weeks) {
-      <small>"Your medal: {medal_title(weeks, weeks == game.quarrel.par())}"</small>
+      <small>"Your medal: {medal_title(weeks, weeks == game.par)}"</small>
     }
     <div class="actions">
       if game.ending is none {

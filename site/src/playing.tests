@@ -44,3 +44,17 @@ pub fn press_keys(tab: BrowserTab, keys: Str) {
 pub fn shows_loss(tab: BrowserTab) -> Bool {
   tab.has_text(css("body"), "Some of your saved progress couldn't be read.")
 }
+
+pub fn open_title(tab: BrowserTab) -> Text { tab.texts(css("[role=tab][aria-selected=true]"))[0] }
+
+// Its label grows when it has a medal.
+pub fn open_your_own(tab: BrowserTab) { tab.click(css("[role=tab]", text: "Your Own")) }
+
+// Fills in the editor, from a tangle that's spelled as in a link.
+pub fn fill_in(tab: BrowserTab, letters: Str) {
+  people = ["Agnes", "Boris", "Cleo", "Dev", "Edie", "Fitz"]
+  for seat, name in people {
+    tab.type("{name}’s target", people[letters.lower_ascii()[seat] - 'a'])
+    tab.type("{name}’s habit", if letters[seat] < 'a' { "cruel" } else { "petty" })
+  }
+}

@@ -3,7 +3,7 @@ import json
 import test_tabs { BrowserTab, css, open_tab }
 import ./casefile { Progress }
 import ./neighbors { Neighbor }
-import ./playing { habits, knock, open_with, play_week }
+import ./playing { habits, knock, open_title, open_with, play_week }
 import ./quarrels { Quarrel }
 
 with test_tabs
@@ -119,5 +119,6 @@ test "a real save opens with each quarrel's game and medal" {
   ] {
     expect habits(tab) == expected and tab.is_visible("Your medal: {medal}")
     tab.press_in(css("[role=tab][aria-selected=true]"), "right")
+    if open_title(tab) == "Your Own" { tab.press("right") }
   }
 }

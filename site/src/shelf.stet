@@ -4,6 +4,9 @@ import widgets/tabs
 import ./game
 import ./quarrels { Quarrel, the_four }
 
+// The place of the tab that the homemade quarrels and the editor share.
+const your_own: Int = the_four.size
+
 pub view Shelf() {
   // A tab that has the focus takes the arrows, so a click leaves the focus just outside the tabs. A
   // tap sends a mousedown too.
@@ -12,14 +15,16 @@ pub view Shelf() {
       id="quarrels"
       class="shelf"
       aria-label="Quarrels"
-      items={the_four}
-      selected={game.quarrel}
-      on.select={game.open_quarrel(value)}
+      items={List.filled_by(your_own + 1, place => place)}
+      selected={if game.is_editing { your_own } else { the_four.find(game.quarrel) else your_own }}
+      on.select={
+        if value == your_own { game.open_your_own() } else { game.open_quarrel(the_four[value]) }
+      }
       on.mousedown.prevent={Window.focus("bookcase")}
     >
-      view label(quarrel) {
-        if the_four.find(quarrel) is some(place) { "{place + 1}. {quarrel.title}" }
-        if game.best_weeks(quarrel) is some(weeks) {
+      view label(place) {
+        if place == your_own { "Your Own" } else { "{place + 1}. {the_four[place].title}" }
+        if quarrel_at(place) is some(quarrel) and game.best_weeks(quarrel) is some(weeks) {
           <Medal weeks={weeks} is_par={weeks == quarrel.par()}/>
         }
       }
@@ -27,11 +32,15 @@ pub view Shelf() {
   </div>
 }
 
+fn quarrel_at(place: Int) -> Quarrel? {
+  if place == your_own { game.last_homemade } else { the_four[place] }
+}
+
 pub fn medal_title(weeks: Int, is_par: Bool) -> Text {
   if is_par { "Kind in a perfect {weeks} weeks" } else { "Kind in {weeks} weeks" }
 }
 
-view Medal(weeks: Int, is_par: Bool) {
+pub view Medal(weeks: Int, is_par: Bool) {
   live title = medal_title(weeks, is_par)
 
   <span class="medal" class.perfect={is_par} role="img" aria-label={@title} data-tip={@title}>

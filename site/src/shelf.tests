@@ -1,6 +1,6 @@
 import test_tabs { BrowserTab, css, open_tab }
 import ./neighbors { Neighbor }
-import ./playing { begins_on, habits, knock, play_two_weeks, play_week, turn_to }
+import ./playing { begins_on, habits, knock, open_title, play_two_weeks, play_week, turn_to }
 
 with test_tabs
 
@@ -100,7 +100,7 @@ test "following the hints turns every quarrel kind in the fewest weeks" {
     (3, "Next: Short Fuses"),
     (2, "Next: Bad Blood"),
     (3, "Next: The Long Grudge"),
-    (4, "See the street"),
+    (4, "Next: Your Own"),
   ] {
     for _ in 0..weeks { follow_hint(tab) }
     expect tab.texts(css(".score"))
@@ -109,6 +109,7 @@ test "following the hints turns every quarrel kind in the fewest weeks" {
   }
 
   expect tab.count(css(".medal.perfect")) == 4
+  expect open_title(tab) == "Your Own" and tab.is_visible("Play") and tab.count(css("dialog")) == 0
 }
 
 test "after a click on a quarrel's tab, an arrow turns the wheel" {
@@ -121,8 +122,6 @@ test "after a click on a quarrel's tab, an arrow turns the wheel" {
 const titles: List<Text> = [
   "1. The Usual Week", "2. Short Fuses", "3. Bad Blood", "4. The Long Grudge",
 ]
-
-fn open_title(tab: BrowserTab) -> Text { tab.texts(css("[aria-selected=true]"))[0] }
 
 test "the arrows turn the wheel after a click or a tap on any tab, wherever the focus was" {
   set_time_limit(120s)

@@ -10,3 +10,6 @@ text { fill: var(--ink); stroke: none; font-size: 14px; font-weight: 700; text-a
 .shaft { stroke-width: var(--thickness); }
 .clearance { stroke: var(--page-white); stroke-width: calc(var(--thickness) + 5px); stroke-linecap: butt; }
 .head { fill: var(--tint); transition: fill 0.35s; }
+
+.tangle { display: block; width: 100%; height: auto; }
+.own { --tint: currentColor; --wash: color-mix(in srgb, currentColor 35%, white); }

@@ -1,27 +1,51 @@
 // What's painted on the wheel: the neighbors round the rim, and their deeds across the middle.
+import ./circle { Circle }
 import ./dial { point, seat_angle }
-import ./faces { Emblem, Face, mood_for }
+import ./faces { Emblem, Face, color, mood_for }
 import ./neighbors { Neighbor }
 import ./telling { Scene, Telling }
 
 const rim = 190.0
 const hub = 100.0
+const fan_degrees = 10.0
 
 pub view WheelFace(version: Telling, rotation: F64) {
-  for who in Neighbor.all { <Sector scene={version.scene(who)}/> }
+  for who in Neighbor.all { <Sector who={who} class="reads-{version.scene(who).reading().name}"/> }
   <circle r={hub} fill="#fffbee"/>
   for who in Neighbor.all {
-    <Arrow scene={version.scene(who)}/>
+    <Arrow circle={version.circle} doer={who} class="reads-{version.scene(who).reading().name}"/>
     <Rider scene={version.scene(who)} place={version.place(who)} rotation={rotation}/>
   }
 }
 
-view Sector(scene: Scene) {
-  angle = seat_angle(scene.deed.doer)
+// A whole wheel with no beginning, on which each neighbor and their arrow share a color.
+pub view TangleWheel(tangle: Circle) {
+  live habits = Neighbor.all.map(who => {
+    "{who.title} is {tangle.deed(who).conduct.name} to {tangle.deed(who).target.title}"
+  })
+
+  <svg class="inked tangle" viewBox="-194 -194 388 388" role="img" aria-label={@habits.join(", ")}>
+    for who in Neighbor.all { <g class="own" style.color={color(who)}><Sector who={who}/></g> }
+    <circle r={hub} fill="#fffbee"/>
+    for who in Neighbor.all {
+      <g class="own" style.color={color(who)}><Arrow circle={tangle} doer={who}/></g>
+      <g transform="translate({point(144.0, seat_angle(who))})">
+        <g transform="translate(0 -5) scale(0.85)">
+          <Face who={who} mood={if tangle.deed(who).conduct == :cruel { :wicked } else { :peeved }}/>
+        </g>
+        <text y="36">{who.title}</text>
+      </g>
+    }
+  </svg>
+}
+
+view Sector(who: Neighbor, ...path) {
+  angle = seat_angle(who)
 
   <path
-    class="sector reads-{scene.reading().name}"
+    class="sector"
     d="M0 0L{point(rim, angle - 30.0)}A{rim} {rim} 0 0 1 {point(rim, angle + 30.0)}z"
+    ...
   />
 }
 
@@ -41,16 +65,29 @@ view Rider(scene: Scene, place: Int, rotation: F64) {
 }
 
 // An arrow from a doer to their target, which is thicker the more harm it does.
-view Arrow(scene: Scene) {
-  from = seat_angle(scene.deed.doer) + 11.0
-  to = seat_angle(scene.deed.target) - 11.0
+view Arrow(circle: Circle, doer: Neighbor, ...g) {
+  from = seat_angle(doer) + 11.0 + fan_degrees * F64(max(picking_on(circle, doer).size - 1, 0)) / 3.0
+  to = landing(circle, doer)
   shaft = "M{point(hub - 5.0, from)}C{point(40.0, from)} {point(40.0, to)} {point(hub - 19.0, to)}"
 
-  <g class="arrow reads-{scene.reading().name}" data-conduct={scene.deed.conduct.name}>
+  <g class="arrow" data-conduct={circle.deed(doer).conduct.name} ...>
     <path class="clearance" d={shaft}/>
     <path class="shaft" d={shaft}/>
     <path class="head" d="M0 {4.0 - hub}l9 16h-18z" transform="rotate({to})"/>
   </g>
+}
+
+// Arrows at one neighbor fan out, so that each has a head to be seen.
+fn landing(circle: Circle, doer: Neighbor) -> F64 {
+  target = circle.deed(doer).target
+  crowd = picking_on(circle, target)
+  place = crowd.find(doer) else panic("everyone picks on their own target")
+  seat_angle(target) - 11.0 + fan_degrees * (F64(crowd.size - 1) / 2.0 - F64(place))
+}
+
+// Clockwise from their target, so that their arrows don't cross as they land.
+fn picking_on(circle: Circle, target: Neighbor) -> List<Neighbor> {
+  List.filled_by(6, seats => target.after(seats)).filter(who => circle.deed(who).target == target)
 }
 
 // What stays still while the wheel turns: the flag at the first deed, and the cut just before it.
