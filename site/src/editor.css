@@ -27,6 +27,16 @@ h2 { grid-column: 1 / -1; }
 
 .choice :global(.cameo) { width: 36px; height: 38px; }
 select { width: 100%; min-width: 0; border: 2px solid var(--ink); color: var(--ink); font-weight: 700; }
+.surprise {
+  display: grid;
+  grid-template-columns: auto auto minmax(6.5rem, 1fr);
+  align-items: center;
+  gap: 8px;
+  margin-top: 4px;
+  padding-top: 10px;
+  border-top: 2px dashed var(--ink);
+}
+
 footer { display: grid; grid-template-columns: 2fr 1fr; gap: 10px; margin-top: 6px; }
 
 @media (width < 720px) {

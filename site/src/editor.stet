@@ -4,6 +4,7 @@ import ./faces { Cameo }
 import ./game
 import ./neighbors { Neighbor }
 import ./quarrels { Quarrel }
+import ./surprise { SurprisePar, surprise }
 import ./wheel_face { TangleWheel }
 
 pub view Editor() {
@@ -24,6 +25,7 @@ pub view Editor() {
     </div>
     <div class="choices">
       for who in Neighbor.all { <Habit who={who} tangle={edit @draft}/> }
+      <Surprise tangle={edit @draft}/>
       <footer>
         <button
           class="primary"
@@ -62,6 +64,18 @@ view Habit(who: Neighbor, edit tangle: Circle) {
       for other in Neighbor.all if other != who {
         <option value={other.name}>{other.title}</option>
       }
+    </select>
+  </div>
+}
+
+view Surprise(edit tangle: Circle) {
+  var par: SurprisePar = 3
+
+  <div class="surprise">
+    <button on.click={@tangle = surprise(@par, @tangle).circle()}>"Surprise me"</button>
+    "with a par of"
+    <select aria-label="Par of the surprise" value={edit @par}>
+      for weeks in 2..=5 { <option value="{weeks}">"{weeks} weeks"</option> }
     </select>
   </div>
 }

@@ -108,3 +108,16 @@ test "a draft outlasts another tab's moves, and playing it spares them" {
   first.click("1. The Usual Week")
   expect first.is_visible("Week 2")
 }
+
+test "each surprise has the par that was asked for, and differs from the one before" {
+  set_time_limit(120s)
+  weeks = each(2..6)
+  tab = open_tab("/")
+  open_your_own(tab)
+  tab.type("Par of the surprise", "{weeks} weeks")
+  for _ in 0..10 {
+    before = drawn(tab)
+    tab.click("Surprise me")
+    expect outlook(tab) == "Can be kind in {weeks} weeks" and drawn(tab) != before
+  }
+}
