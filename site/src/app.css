@@ -17,7 +17,7 @@ main {
 main :global([role="tabpanel"]) { margin: 12px 0 0; padding: 0; }
 header { display: flex; flex-wrap: wrap; align-items: center; gap: 8px 12px; }
 .desk { grid-area: desk; display: flex; flex-direction: column; justify-content: space-between; }
-.tools { display: flex; align-items: center; justify-content: center; gap: 8px; margin-bottom: 8px; }
+.tools { display: flex; align-items: center; gap: 8px; margin-bottom: 8px; }
 .premise { margin: 0 0 10px; font: 1.02rem/1.25 var(--font-story); text-align: center; }
 .premise b { white-space: nowrap; }
 .strip { grid-area: strip; }

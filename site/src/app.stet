@@ -10,11 +10,14 @@ import ./editor { Editor }
 import ./epilogue { Epilogue }
 import ./game
 import ./help { Help }
+import ./links
 import ./notebook { Notebook }
 import ./notices { Notices }
 import ./shelf { Shelf }
 import ./street { Street }
 import ./wheel { Wheel }
+
+with links.Copier = links.BrowserClipboard {}
 
 // No handler wipes a game without a yes, unless its medal is won.
 claim before Progress.start_over(_, _) { dialog.confirm returned true or game.is_won returned true }
@@ -22,6 +25,8 @@ claim before Progress.start_over(_, _) { dialog.confirm returned true or game.is
 view Page() {
   var keys = shortcuts.Listener()
   var is_help_open = false
+
+  task follow_link { links.follow() }
 
   <main
     class="light"
@@ -54,6 +59,8 @@ view Spread() {
     <div class="desk">
       <div class="tools">
         <button class="small" on.click={game.open_editor()}>"New quarrel"</button>
+        <button class="small" on.click={links.copy_link()}>"Copy link"</button>
+        <small role="status">if links.is_copied { "Copied!" }</small>
       </div>
       <p class="premise">
         "Six neighbors, and the same six deeds every week for years. You’re the mediator. "

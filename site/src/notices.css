@@ -11,3 +11,6 @@
   font-weight: 700;
   line-height: 1.2;
 }
+
+label { display: flex; flex-wrap: wrap; align-items: center; gap: 4px 10px; font: inherit; }
+input { flex: 1 1 14rem; width: auto; min-width: 0; font-weight: 400; }

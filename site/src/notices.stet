@@ -1,5 +1,6 @@
 // The page's messages. It makes room for them, so they cover nothing.
 import ./game
+import ./links
 
 pub view Notices() {
   <div id="notices" role="alert">
@@ -9,6 +10,17 @@ pub view Notices() {
       </Notice>
     }
     if game.has_save_failed { <SaveFailure/> }
+    if links.is_refused {
+      <Notice on.dismiss={links.dismiss_refusal()}>"That link isn't a quarrel that can be played."</Notice>
+    }
+    if links.link_to_select is some(link) and not game.is_editing {
+      <Notice on.dismiss={links.dismiss_link()}>
+        <label>
+          "The link couldn't be copied. Select it here:"
+          <input readonly autofocus value={link} on.keydown={event.stop_propagation()}/>
+        </label>
+      </Notice>
+    }
   </div>
 }
 

@@ -1,0 +1,119 @@
+import test_tabs { BrowserTab, css, open_blank_tab, open_tab, wait }
+import ./playing { fill_in, open_title, open_your_own, press_keys, shows_loss, turn_to }
+
+with test_tabs
+
+fn shows_refusal(tab: BrowserTab) -> Bool {
+  tab.is_visible("That link isn't a quarrel that can be played.")
+}
+
+test "a copied link opens its quarrel for a friend, who has their own game in it" {
+  (letters, title) =
+    each(("baaaaa", "Your Own"), ("cDfabE", "1. The Usual Week"), ("BDAfce", "3. Bad Blood"))
+  tab = open_tab("/?from=ann#top")
+  open_your_own(tab)
+  fill_in(tab, letters)
+  tab.click("Play")
+  opening = tab.texts(css(".caption"))
+  press_keys(tab, "a w")
+  tab.click("Copy link")
+  link = tab.copied() else panic("nothing was copied")
+  expect link.starts_with("http") and link.ends_with("/?quarrel={letters}")
+  expect tab.is_visible("Copied!") and tab.count(css(".message")) == 0
+
+  friend = open_tab("/?quarrel={letters}", browser: "friend")
+  expect open_title(friend) == title and friend.texts(css(".caption")) == opening
+}
+
+type LockedClipboard {}
+
+LockedClipboard is Copier {
+  fn write(self, _link: Str) -> Copier.write { :refused }
+}
+
+test "a link that can't be copied is shown to select" with Copier = LockedClipboard {} {
+  (tab, field) = (open_tab("/"), css(".message input"))
+  tab.click("Copy link")
+  expect tab.value(field).ends_with("/?quarrel=cDfabE") and not tab.is_visible("Copied!")
+  tab.press_in(field, "a")
+  expect tab.is_disabled("Undo")
+  tab.click(each("OK", "3. Bad Blood"))
+  expect tab.count(field) == 0
+}
+
+test "a link is followed once, so a reload stays where the player has gone since" {
+  tab = open_tab("/?quarrel=cCdaaa")
+  expect open_title(tab) == "Your Own" and tab.address() == "/"
+  tab.reload()
+  expect open_title(tab) == "Your Own"
+  tab.click("3. Bad Blood")
+  tab.reload()
+  expect open_title(tab) == "3. Bad Blood"
+}
+
+test "a link that can't be played changes nothing, and says so until that's dismissed" {
+  tab = open_tab("/")
+  press_keys(tab, "a b e w")
+  saved = tab.stored(:local, "progress")
+  for letters in ["bcdefa", "aaaaaa", "baaaa", "baaaag", "", "%ff%00aaaa", "bad_blood"] {
+    tab.visit("/?quarrel={letters}")
+    expect shows_refusal(tab) and tab.stored(:local, "progress") == saved
+    expect open_title(tab) == "1. The Usual Week" and tab.is_visible("Week 2")
+  }
+
+  tab.press("b")
+  wait(10m)
+  expect shows_refusal(tab)
+  tab.click("OK")
+  expect not shows_refusal(tab)
+
+  tab.visit("/?quarrel=cDfabE")
+  expect open_title(tab) == "1. The Usual Week" and tab.is_visible("Week 2")
+  expect not shows_refusal(tab)
+}
+
+test "a link keeps what can be read of a damaged save, and still tells of the loss" {
+  damaged = `{"quarrel":{"homemade":"bcdefa"},"casefiles":{"baaaaa":{"moves":[{"knock":["agnes","cleo"]},"end_week",7],"best_weeks":3}}}`
+  tab = open_blank_tab()
+  tab.store(:local, "progress", damaged)
+  tab.visit("/?quarrel=baaaaa")
+  expect tab.is_visible("Week 2") and tab.is_visible("Your medal: Kind in 3 weeks")
+  expect shows_loss(tab) and tab.stored(:local, "progress.unread") == damaged
+}
+
+test "the notebook warns that two will be left, and the last page names both" {
+  tab = open_tab("/?quarrel=baaaaa")
+  press_keys(tab, "c d e f")
+  expect tab.has_text(css(".advice"), "That leaves Agnes and Boris.")
+  tab.press("w")
+  expect tab.texts(css(".epilogue h2")) == ["The circle breaks"]
+  expect tab.has_text(css(".moral"), "Agnes and Boris are still at it")
+  tab.click("See the street")
+  press_keys(tab, "u u a w b f w")
+  expect tab.has_text(css(".score"), "It took you 2 weeks.")
+}
+
+test "a panel and an excuse name the worst harm, and the earliest on a tie" {
+  tab = open_tab("/?quarrel=cCdaaa")
+  expect tab.texts(css(".stamp"))[2] == "Patience"
+  expect tab.texts(css(".caption"))[2].contains("even after Boris’s trombone")
+  tab.press("c")
+  expect tab.has_text(css(".speech"), "Boris’s trombone")
+  tab.press("right")
+  expect tab.texts(css(".stamp"))[5] == "Revenge"
+  expect tab.texts(css(".caption"))[5].contains("fuming over Dev’s leaf blower")
+}
+
+test "a quarrel of six weeks earns a star, which stays when it breaks with five left" {
+  tab = open_tab("/?quarrel=BCDEAa")
+  expect tab.is_visible("Can all six be kind in 6 weeks?")
+  press_keys(tab, "a w a f w right right b c w b c w right right d e w d e w")
+  expect tab.count(css(".medal.perfect")) == 1
+  tab.click("Try it again")
+  turn_to(tab, "Monday")
+  press_keys(tab, "a f w")
+  expect tab.has_text(css(".moral"), "Agnes, Boris, Cleo, Dev and Edie are still at it")
+  expect tab.count(css(".portrait [data-mood=peeved]")) == 5
+  expect tab.attribute(css(".portrait [data-mood=happy]"), "data-who") == "fitz"
+  expect tab.count(css(".medal.perfect")) == 1
+}
