@@ -1,9 +1,9 @@
 .editor {
   display: grid;
-  grid-template-columns: minmax(0, 5fr) minmax(0, 6fr);
+  grid-template-columns: minmax(0, 6fr) minmax(22rem, 7fr) minmax(0, 5fr);
   align-items: center;
-  gap: 10px 32px;
-  max-width: 54rem;
+  gap: 10px 24px;
+  max-width: 72rem;
   margin: 0 auto;
   padding: 12px 22px 16px;
   border: var(--outline);
@@ -38,6 +38,10 @@ select { width: 100%; min-width: 0; border: 2px solid var(--ink); color: var(--i
 }
 
 footer { display: grid; grid-template-columns: 2fr 1fr; gap: 10px; margin-top: 6px; }
+
+@media (width < 1020px) {
+  .editor { grid-template-columns: minmax(0, 6fr) minmax(22rem, 7fr); }
+}
 
 @media (width < 720px) {
   .editor { grid-template-columns: minmax(0, 1fr); padding-inline: 10px; }

@@ -1,5 +1,6 @@
 // Where a quarrel is tangled. Nothing is saved until it's played.
 import ./circle { Circle, Conduct }
+import ./collection { Collection }
 import ./faces { Cameo }
 import ./game
 import ./neighbors { Neighbor }
@@ -37,6 +38,7 @@ pub view Editor() {
         <button on.click={game.close_editor()}>"Cancel"</button>
       </footer>
     </div>
+    <Collection/>
   </section>
 }
 

@@ -52,6 +52,8 @@ tested claim if @is_epilogue_open { @ending is not none }
 
 pub fn best_weeks(of: Quarrel) -> Int? { @saved.value.best_weeks(of) }
 
+pub fn collection() -> List<Quarrel> { @saved.value.collection() }
+
 pub fn is_won() -> Bool { @ending is some(:kind) }
 
 pub fn open_quarrel(chosen: Quarrel) {

@@ -1,0 +1,27 @@
+.collection { align-self: start; }
+h3 { margin: 0 0 6px; }
+p { margin: 0; font: italic 1.02rem/1.25 var(--font-story); }
+ul { max-height: 22rem; margin: 0; padding: 0; overflow-y: auto; list-style: none; }
+li { margin: 0; padding: 4px; }
+
+.entry {
+  display: grid;
+  grid-template-columns: 76px minmax(0, 1fr);
+  align-items: center;
+  gap: 10px;
+  width: 100%;
+  padding: 4px 6px;
+  border: 2px solid var(--ink);
+  border-radius: 8px;
+  text-align: start;
+  cursor: pointer;
+}
+
+.entry:hover { background: var(--paper); }
+.entry :global(.tangle text) { display: none; }
+.facts { display: grid; gap: 2px; line-height: 1.15; }
+.result { display: flex; align-items: center; gap: 4px; font-size: 0.8rem; white-space: normal; }
+
+@media (width < 1020px) {
+  .collection { grid-column: 1 / -1; margin-top: 8px; }
+}

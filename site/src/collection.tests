@@ -1,0 +1,43 @@
+import test_tabs { css, open_tab }
+import ./playing { habits, open_title, open_your_own, press_keys }
+
+with test_tabs
+
+test "each homemade quarrel keeps its game and medal, and is listed to reopen" {
+  set_time_limit(120s)
+  tab = open_tab("/?quarrel=baaaaa")
+  press_keys(tab, "c w a d e w b f w")
+  tab.visit("/?quarrel=cCdaaa")
+  press_keys(tab, "a w")
+  tab.click("3. Bad Blood")
+  tab.reload()
+  expect open_title(tab) == "3. Bad Blood"
+
+  open_your_own(tab)
+  expect tab.is_visible("Week 2") and tab.count(css(".medal")) == 0
+  expect habits(tab) == "kind, cruel, petty, petty, petty, petty"
+  tab.click("New quarrel")
+  expect tab.texts(css(".entry small")) == ["cCdaaa", "baaaaa"]
+  expect tab.texts(css(".entry b")) == ["Par: 2 weeks", "Par: 2 weeks"]
+  expect tab.texts(css(".entry:has(.medal) small")) == ["baaaaa"]
+  expect tab.texts(css(".result")) == ["Kind in 3 weeks"] and tab.count(css(".perfect")) == 0
+  expect tab.texts(css(".entry:has(.arrow[data-conduct=cruel]) small")) == ["cCdaaa"]
+  tab.click("Cancel")
+  expect tab.is_visible("Week 2")
+
+  tab.click("New quarrel")
+  tab.click(css(".entry:has(.medal)"))
+  expect tab.is_visible("Your medal: Kind in 3 weeks") and tab.is_visible("Read the last page")
+  tab.visit("/?quarrel=BCDEAa")
+  tab.press("a")
+  tab.click("New quarrel")
+  expect tab.texts(css(".entry small")) == ["BCDEAa", "baaaaa", "cCdaaa"]
+  expect tab.texts(css(".entry b"))[0] == "Par: 6 weeks"
+}
+
+test "one of the four isn't listed, though it came by a link" {
+  tab = open_tab("/?quarrel=cDfabE")
+  press_keys(tab, "a b e w")
+  open_your_own(tab)
+  expect tab.has_text(css(".collection"), "None yet.") and tab.count(css(".entry")) == 0
+}
