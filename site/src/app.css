@@ -9,8 +9,9 @@ main {
 .spread {
   display: grid;
   grid-template:
-    "desk strip"
-    "round street" / minmax(280px, 29%) minmax(0, 1fr);
+    "desk strip" auto
+    "round strip" 1fr
+    "round street" auto / minmax(280px, 29%) minmax(0, 1fr);
   gap: 10px 22px;
 }
 
@@ -40,4 +41,19 @@ h1 {
 @media (width < 1020px) {
   .spread { display: flex; flex-direction: column; }
   .desk { display: contents; }
+  .tools, .premise { margin-bottom: 0; }
+
+  /* All that a week takes is on one screen, and the comic comes straight after it. */
+  .strip { order: 1; }
+}
+
+@media (width < 720px) {
+  .spread { gap: 6px; }
+  .premise { font-size: 0.95rem; }
+}
+
+@media (1020px <= width < 1280px) {
+  main { padding-bottom: 8px; }
+  h1 { padding-inline: 10px; font-size: 1.35rem; }
+  .premise { margin-bottom: 6px; font-size: 0.95rem; }
 }

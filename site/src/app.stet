@@ -60,7 +60,9 @@ view Spread() {
       <div class="tools">
         <button class="small" on.click={game.open_editor()}>"New quarrel"</button>
         <button class="small" on.click={links.copy_link()}>"Copy link"</button>
-        <small role="status">if links.is_copied { "Copied!" }</small>
+        <small role="status">
+          if links.is_copied { "Copied!" }
+        </small>
       </div>
       <p class="premise">
         "Six neighbors, and the same six deeds every week for years. You’re the mediator. "

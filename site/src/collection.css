@@ -19,6 +19,8 @@ li { margin: 0; padding: 4px; }
 
 .entry:hover { background: var(--paper); }
 .entry :global(.tangle text) { display: none; }
+.entry :global(.arrow[data-conduct="petty"]) { --thickness: 7px; }
+.entry :global(.arrow[data-conduct="cruel"]) { --thickness: 17px; }
 .facts { display: grid; gap: 2px; line-height: 1.15; }
 .result { display: flex; align-items: center; gap: 4px; font-size: 0.8rem; white-space: normal; }
 

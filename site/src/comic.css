@@ -106,3 +106,10 @@ q::before {
   q { align-self: start; font-size: 0.72rem; }
   .stamp { align-self: end; font-size: 0.7rem; }
 }
+
+@media (1020px <= width < 1200px) {
+  .comic { --gutter: 8px; }
+  .caption { min-height: calc(3lh + 8px); padding-block: 3px; font-size: 0.88rem; }
+  .punchline { height: 2.4rem; }
+  .stamp { font-size: 0.72rem; }
+}

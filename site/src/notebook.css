@@ -14,5 +14,10 @@ p { margin: 0; font: 1.02rem/1.25 var(--font-story); }
 header { display: flex; flex-wrap: wrap; align-items: baseline; justify-content: space-between; }
 small { color: inherit; font-size: 0.8rem; }
 .advice { flex: 1; min-height: 3lh; }
-.actions { display: flex; flex-wrap: wrap; gap: 8px; margin-top: 4px; }
-.actions .primary { flex: 1; }
+.actions { display: flex; gap: 6px; margin-top: 4px; }
+.actions .primary { flex: 1; min-width: 0; padding-inline: 4px; }
+
+@media (width < 720px), (1020px <= width < 1280px) {
+  p { font-size: 0.95rem; line-height: 1.2; }
+  .notebook { gap: 4px; padding: 6px 10px 10px; }
+}

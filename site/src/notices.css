@@ -13,4 +13,4 @@
 }
 
 label { display: flex; flex-wrap: wrap; align-items: center; gap: 4px 10px; font: inherit; }
-input { flex: 1 1 14rem; width: auto; min-width: 0; font-weight: 400; }
+input { flex: 1 1 14rem; width: auto; min-width: 0; min-height: 0; padding-block: 2px; font-weight: 400; }

@@ -3,7 +3,7 @@ import ./game
 import ./links
 
 pub view Notices() {
-  <div id="notices" role="alert">
+  <div id="messages" role="alert">
     if game.is_loss_news {
       <Notice on.dismiss={game.accept_loss()}>
         "Some of your saved progress couldn't be read."
@@ -35,7 +35,7 @@ view SaveFailure() {
 }
 
 view Notice(children: view(), on.dismiss) {
-  task come_into_sight { Window.scroll_into_view("notices") }
+  task come_into_sight { Window.scroll_into_view("messages") }
 
   <div class="message">
     <div>children()</div>

@@ -17,11 +17,20 @@
 .medal :global(svg) { fill: #f2587a; }
 .perfect :global(svg) { fill: var(--yellow); }
 
+@media (width < 1280px) {
+  .shelf { gap: 0; }
+  .shelf :global([role="tab"]) { gap: 3px; padding-inline: 7px; font-size: 0.82rem; }
+}
+
 @media (width < 1020px) {
   .bookcase { order: 1; width: 100%; }
 }
 
 @media (width < 720px) {
-  .shelf { display: grid; grid-template-columns: 1fr 1fr; }
-  .shelf :global([role="tab"]) { min-height: 2rem; padding-inline: 4px; font-size: 0.82rem; }
+  .shelf { display: grid; grid-template-columns: repeat(3, auto); }
+  .shelf :global([role="tab"]) { min-height: 2rem; padding-inline: 4px; font-size: 0.78rem; }
+}
+
+@media (width < 380px) {
+  .shelf { grid-template-columns: 1fr 1fr; }
 }

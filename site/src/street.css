@@ -51,12 +51,17 @@
 .habit { padding: 0 4px; border-radius: 4px; }
 .promised { margin-left: 3px; background: var(--yellow); }
 
-@media (width < 720px) {
-  .talk { min-height: 5rem; }
-  .doors { grid-template-columns: repeat(3, minmax(0, 1fr)); }
-  .speech::after { display: none; }
-}
-
 @media (width < 1200px) {
   .plate { font-size: 0.72rem; }
+  .talk { min-height: 3.4rem; }
+  .talk .speech { padding-block: 2px; font-size: 0.95rem; line-height: 1.2; }
+}
+
+/* There's room for the longest reply, so that the doors stay under a finger. */
+@media (width < 720px) {
+  .talk { min-height: 4.2rem; }
+  .talk .speech { padding-inline: 10px; font-size: 0.86rem; }
+  .speech::after { margin-left: -8px; }
+  .plate { flex-direction: column; align-items: center; line-height: 1.2; }
+  .habit { margin: 0; padding: 0 1px; font-size: min(0.68rem, 2.6vw); }
 }

@@ -1,0 +1,66 @@
+// What has to be in sight together, on a phone and on a small laptop.
+import test_tabs { BrowserTab, css, open_blank_tab, wait }
+import ./playing { open_with, press_keys }
+
+with test_tabs
+
+fn expect_in_sight(tab: BrowserTab, selector: Str, width: F64, height: F64) {
+  boxes = tab.bounding_boxes(css(selector))
+  expect not boxes.is_empty()
+  for box in boxes {
+    expect 0.0 <= box.x and box.x + box.width <= width
+    expect 0.0 <= box.y and box.y + box.height <= height
+  }
+}
+
+test "on a phone, a week is played without scrolling, and the comic comes next" {
+  set_time_limit(120s)
+  tab = open_blank_tab()
+  tab.add_touch_screen()
+  tab.resize(390, 844)
+  tab.visit("/")
+  week = ".dial, .talk p, .door, .actions button"
+  expect_in_sight(tab, week, 390.0, 844.0)
+  doors = tab.bounding_box(css(".doors"))
+
+  tab.finger_down(css(".dial"), 125.0, 72.0)
+  tab.finger_up()
+  tab.tap("Knock on Cleo’s door")
+  expect tab.has_text(css(".speech"), "I’ll bake something proper.")
+  expect_in_sight(tab, week, 390.0, 844.0)
+  tab.tap("Let the week pass")
+  expect tab.is_visible("Week 2") and tab.bounding_box(css(".doors")) == doors
+  expect tab.bounding_box(css(".comic")).y < 900.0
+}
+
+// Every tab has a medal, and the notebook has its longest warning.
+test "every button fits a window of 1024 by 700, with a message too" {
+  set_time_limit(120s)
+  tab = open_with(
+    `{"quarrel":{"homemade":"BCDEAa"},"casefiles":{"usual_week":MEDAL,"short_fuses":MEDAL,"bad_blood":MEDAL,"long_grudge":MEDAL,"BCDEAa":MEDAL}}`.replace(
+      "MEDAL",
+      `{"best_weeks":6}`,
+    )
+  )
+  tab.resize(1024, 700)
+  tab.visit(each("/", "/?quarrel=aaaaaa"))
+  for keys in ["", "a f", "w", "escape"] {
+    press_keys(tab, keys)
+    wait(1s)
+    expect_in_sight(tab, "button", 1024.0, 700.0)
+    expect not tab.overflows_horizontally(css(".actions .primary"))
+  }
+
+  tab.click("New quarrel")
+  expect_in_sight(tab, "button, select", 1024.0, 700.0)
+}
+
+test "the editor fits a phone, a tablet and a laptop" {
+  tab = open_with(`{"casefiles":{"BCDEAa":{"best_weeks":6}}}`)
+  tab.click("New quarrel")
+  for width in [340, 720, 1020, 1366] {
+    tab.resize(width, 768)
+    expect not tab.overflows_horizontally(css("html"))
+    expect not tab.overflows_horizontally(css(".editor"))
+  }
+}
