@@ -5,7 +5,7 @@ import ./circle { Circle }
 import ./mediation { Mediation, Week }
 import ./neighbors { Neighbor }
 import ./par { is_possible_result, par_is_never_beaten }
-import ./quarrels { Quarrel, homemade_named }
+import ./quarrels { Quarrel, has_its_own_key, homemade_named }
 import ./telling { Telling }
 import ./verdict { hear }
 
@@ -132,6 +132,7 @@ pub fn Progress.add(edit self, move: Move) {
   var mediation = @talks()
   if not make(edit mediation, move) { return }
 
+  proof has_its_own_key(@quarrel)
   best = @best_weeks(@quarrel)
   edit casefile = @casefiles.get_or_insert(@quarrel.key(), Casefile {})
   casefile.moves.push(move)
@@ -161,6 +162,7 @@ pub fn Progress.undo(edit self) {
   claim keeps_the_rest(old self, self, @quarrel)
   claim @best_weeks(@quarrel) == old @best_weeks(@quarrel)
 
+  proof has_its_own_key(@quarrel)
   opening = @quarrel.circle()
   if edit @casefiles.get(@quarrel.key()) is some(casefile) {
     casefile.moves.truncate(last_change(opening, casefile.moves) else 0)
@@ -195,6 +197,7 @@ pub fn Progress.start_over(edit self, quarrel: Quarrel) {
   claim @best_weeks(quarrel) == old @best_weeks(quarrel)
   claim keeps_the_rest(old self, self, quarrel)
 
+  proof has_its_own_key(quarrel)
   if edit @casefiles.get(quarrel.key()) is some(casefile) { casefile.moves.clear() }
 }
 

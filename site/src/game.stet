@@ -13,7 +13,13 @@ pub data Visit { door: Neighbor, words: Text }
 
 const save_key = "progress"
 
-live saved = storage.slot(save_key, Progress(), from_text: read_save, shows_notice: false, on.outside_change: catch_up())
+live saved = storage.slot(
+  save_key,
+  Progress(),
+  from_text: read_save,
+  shows_notice: false,
+  on.outside_change: catch_up(),
+)
 
 // The slot says nothing when text that it can't read comes in place of no save.
 live other_tabs = storage.watch(save_key, on.outside_change: look_for_damage())

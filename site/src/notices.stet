@@ -11,7 +11,9 @@ pub view Notices() {
     }
     if game.has_save_failed { <SaveFailure/> }
     if links.is_refused {
-      <Notice on.dismiss={links.dismiss_refusal()}>"That link isn't a quarrel that can be played."</Notice>
+      <Notice on.dismiss={links.dismiss_refusal()}>
+        "That link isn't a quarrel that can be played."
+      </Notice>
     }
     if links.link_to_select is some(link) and not game.is_editing {
       <Notice on.dismiss={links.dismiss_link()}>

@@ -1,14 +1,18 @@
 // No game beats its quarrel's par. For the four, this goes through every way of playing, and owes
 // nothing to the search that gives the hints. A homemade quarrel's par comes from that search.
+import ./circle { Circle, does_harm }
 import ./mediation { Mediation, Week, could_pass }
-import ./planner { counts_real_games }
+import ./neighbors { Neighbor }
+import ./planner { can_turn_kind, counts_real_games }
 import ./quarrels { Quarrel }
+import ./telling { Telling }
 
 // Whether a game can take this long to turn the quarrel kind.
 pub fn is_possible_result(quarrel: Quarrel, weeks: Int) -> Bool {
   claim if result { 2 <= quarrel.par() <= weeks <= 11 }
   claim if weeks == quarrel.par() { result }
 
+  proof one_week_is_too_few(quarrel)
   quarrel.par() <= weeks < quarrel.circle().harm()
 }
 
@@ -23,8 +27,62 @@ pub proof fn par_is_never_beaten(quarrel: Quarrel, talks: Mediation) {
   } else if past.size == 2 and quarrel.par() > 2 {
     two_weeks_are_too_few(quarrel, past[0], past[1])
   } else if past.size == 3 and quarrel.par() > 3 {
-    three_weeks_are_too_few(quarrel, past[0], past[1], past[2])
+    three_weeks_are_too_few(past[0], past[1], past[2])
   }
+}
+
+pub proof fn par_can_be_reached(quarrel: Quarrel) {
+  claim can_turn_kind(quarrel.circle(), quarrel.par())
+
+  opening = quarrel.circle()
+  if quarrel is :usual_week {
+    first = told(opening, :agnes, [:agnes, :boris, :edie])
+    second = told(first.outcome(), :dev, [:dev, :fitz, :boris])
+    leads_to_kindness(told(second.outcome(), :dev, [:fitz, :cleo]), 1)
+    leads_to_kindness(second, 2)
+    leads_to_kindness(first, 3)
+  } else if quarrel is :short_fuses {
+    first = told(opening, :agnes, [:agnes, :boris, :dev, :edie])
+    leads_to_kindness(told(first.outcome(), :dev, [:dev, :edie, :fitz, :boris, :cleo]), 1)
+    leads_to_kindness(first, 2)
+  } else if quarrel is :bad_blood {
+    first = told(opening, :boris, [:boris, :cleo, :edie])
+    second = told(first.outcome(), :dev, [:dev, :agnes, :cleo])
+    leads_to_kindness(told(second.outcome(), :boris, [:boris, :fitz, :agnes]), 1)
+    leads_to_kindness(second, 2)
+    leads_to_kindness(first, 3)
+  } else if quarrel is :long_grudge {
+    first = told(opening, :edie, [:edie, :agnes])
+    second = told(first.outcome(), :edie, [:edie, :agnes])
+    third = told(second.outcome(), :cleo, [:cleo, :dev, :fitz, :boris])
+    leads_to_kindness(told(third.outcome(), :cleo, [:cleo, :fitz, :boris]), 1)
+    leads_to_kindness(third, 2)
+    leads_to_kindness(second, 3)
+    leads_to_kindness(first, 4)
+  }
+}
+
+spec fn told(circle: Circle, start: Neighbor, promised: List<Neighbor>) -> Week {
+  Week { version: Telling { circle, start }, promised }
+}
+
+proof fn leads_to_kindness(week: Week, weeks: Int) {
+  require weeks > 0 and could_pass(week) and can_turn_kind(week.outcome(), weeks - 1)
+  claim can_turn_kind(week.version.circle, weeks)
+}
+
+// Whoever comes first provokes somebody, who then feels justified.
+proof fn one_week_is_too_few(quarrel: Quarrel) {
+  claim quarrel.par() >= 2
+
+  circle = quarrel.circle()
+  prove every week: Week {
+    if week.version.circle == circle and could_pass(week) {
+      does_harm(week.outcome(), circle.deed(week.version.start).target)
+    }
+  }
+
+  prove not can_turn_kind(circle, 1)
 }
 
 proof fn two_weeks_are_too_few(quarrel: Quarrel, first: Week, second: Week) {
@@ -38,9 +96,13 @@ proof fn two_weeks_are_too_few(quarrel: Quarrel, first: Week, second: Week) {
   }
 }
 
-proof fn three_weeks_are_too_few(quarrel: Quarrel, first: Week, second: Week, third: Week) {
-  require quarrel is not :homemade(_)
-  require quarrel.par() > 3 and first.version.circle == quarrel.circle()
+// The Long Grudge's circle is written out, which keeps this search within the prover's limit.
+proof fn three_weeks_are_too_few(first: Week, second: Week, third: Week) {
+  require first.version.circle == Circle {
+    targets: [:boris, :cleo, :edie, :agnes, :fitz, :dev],
+    conducts: [:cruel, :cruel, :cruel, :petty, :cruel, :cruel],
+  }
+
   require could_pass(first) and follows(second, first) and follows(third, second)
   claim third.outcome().harm() > 0 by {
     cases first.version.start

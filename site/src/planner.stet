@@ -25,7 +25,7 @@ pub fn fewest_weeks(circle: Circle) -> Int {
   proved require circle.ending() is none
 
   // It can be turned kind in exactly this many weeks, and never sooner.
-  claim can_turn_kind(circle, result) and 0 < result <= 12
+  claim can_turn_kind(circle, result) and 0 < result < circle.harm()
   claim every fewer in 0..result { not can_turn_kind(circle, fewer) }
 
   proof is_never_stuck(circle)

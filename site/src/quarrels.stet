@@ -2,7 +2,7 @@
 import json { Json }
 import ./circle { Circle, does_harm }
 import ./neighbors { Neighbor }
-import ./planner { fewest_weeks }
+import ./planner { can_turn_kind, fewest_weeks }
 import ./tangle { has_one_spelling, is_playable, read_tangle, spell }
 
 // A homemade quarrel is known by its spelling, and a save that has any other text can't be read.
@@ -68,6 +68,11 @@ pub fn Quarrel.key(self) -> Text {
   }
 }
 
+// No two quarrels share a casefile.
+pub proof fn has_its_own_key(quarrel: Quarrel) {
+  claim every other: Quarrel { other == quarrel or other.key() != quarrel.key() }
+}
+
 pub fn Quarrel.next(self) -> Quarrel? { the_four.get((try the_four.find(self)) + 1) }
 
 pub fn Quarrel.circle(self) -> Circle {
@@ -92,6 +97,11 @@ pub fn Quarrel.circle(self) -> Circle {
 // The fewest weeks in which the circle can be turned kind. For a homemade one that takes a search,
 // of some milliseconds.
 pub fn Quarrel.par(self) -> Int {
+  claim if self is :homemade(_) {
+    can_turn_kind(@circle(), result)
+      and every fewer in 0..result { not can_turn_kind(@circle(), fewer) }
+  }
+
   match self {
     :usual_week | :bad_blood => 3
     :short_fuses => 2

@@ -14,11 +14,22 @@ pub fn spell(tangle: Circle) -> Text {
 }
 
 fn letter(tangle: Circle, seat: Int) -> u8 {
+  require 0 <= seat < 6
+  claim never panics
+
   first: u8 = if tangle.conducts[seat] == :cruel { 'A' } else { 'a' }
   first + u8(Int(tangle.targets[seat]))
 }
 
 pub fn read_tangle(letters: Str) -> Circle? {
+  claim (result is not none)
+    == (letters.size == 6 and every seat in 0..6 { letters[seat] is 'a'..='f' | 'A'..='F' })
+  claim if result is some(found) {
+    every seat in 0..6 {
+      letters[seat] == letter(found, seat) and found.conducts[seat] != :kind
+    }
+  }
+
   if letters.size != 6 { return none }
   var tangle = Circle { targets: [:agnes; 6], conducts: [:petty; 6] }
   for seat in 0..6 {
@@ -40,6 +51,14 @@ pub fn read_tangle(letters: Str) -> Circle? {
 pub proof fn has_one_spelling(tangle: Circle, letters: Str) {
   require every doer: Neighbor { does_harm(tangle, doer) }
   claim (read_tangle(letters) == tangle) == (letters == spell(tangle))
+
+  if read_tangle(letters) == tangle {
+    prove every seat in 0..6 { letters[seat] == spell(tangle)[seat] }
+  }
+
+  if letters == spell(tangle) and read_tangle(letters) is some(found) {
+    prove every doer: Neighbor { found.deed(doer) == tangle.deed(doer) }
+  }
 }
 
 // All six pick on somebody else, and some version wins a promise.

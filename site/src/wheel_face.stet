@@ -10,7 +10,9 @@ const hub = 100.0
 const fan_degrees = 10.0
 
 pub view WheelFace(version: Telling, rotation: F64) {
-  for who in Neighbor.all { <Sector who={who} class="reads-{version.scene(who).reading().name}"/> }
+  for who in Neighbor.all {
+    <Sector who={who} class="reads-{version.scene(who).reading().name}"/>
+  }
   <circle r={hub} fill="#fffbee"/>
   for who in Neighbor.all {
     <Arrow circle={version.circle} doer={who} class="reads-{version.scene(who).reading().name}"/>
@@ -25,13 +27,18 @@ pub view TangleWheel(tangle: Circle) {
   })
 
   <svg class="inked tangle" viewBox="-194 -194 388 388" role="img" aria-label={@habits.join(", ")}>
-    for who in Neighbor.all { <g class="own" style.color={color(who)}><Sector who={who}/></g> }
+    for who in Neighbor.all {
+      <g class="own" style.color={color(who)}><Sector who={who}/></g>
+    }
     <circle r={hub} fill="#fffbee"/>
     for who in Neighbor.all {
       <g class="own" style.color={color(who)}><Arrow circle={tangle} doer={who}/></g>
       <g transform="translate({point(144.0, seat_angle(who))})">
         <g transform="translate(0 -5) scale(0.85)">
-          <Face who={who} mood={if tangle.deed(who).conduct == :cruel { :wicked } else { :peeved }}/>
+          <Face
+            who={who}
+            mood={if tangle.deed(who).conduct == :cruel { :wicked } else { :peeved }}
+          />
         </g>
         <text y="36">{who.title}</text>
       </g>
@@ -66,7 +73,8 @@ view Rider(scene: Scene, place: Int, rotation: F64) {
 
 // An arrow from a doer to their target, which is thicker the more harm it does.
 view Arrow(circle: Circle, doer: Neighbor, ...g) {
-  from = seat_angle(doer) + 11.0 + fan_degrees * F64(max(picking_on(circle, doer).size - 1, 0)) / 3.0
+  from =
+    seat_angle(doer) + 11.0 + fan_degrees * F64(max(picking_on(circle, doer).size - 1, 0)) / 3.0
   to = landing(circle, doer)
   shaft = "M{point(hub - 5.0, from)}C{point(40.0, from)} {point(40.0, to)} {point(hub - 19.0, to)}"
 
