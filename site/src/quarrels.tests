@@ -1,3 +1,5 @@
+import ./model { Aim, aimed }
+
 fn spelled(letters: Str) -> Quarrel? { Quarrel.from_tangle(try read_tangle(letters)) }
 
 test "a tangle that equals one of the four is that quarrel" {
@@ -20,3 +22,12 @@ test "what's malformed, aimed at oneself or hopeless is no quarrel, in a link or
 }
 
 expect json.try_decode<Quarrel>(`{"homemade":"cCdaaa"}`) == Quarrel.homemade("cCdaaa")
+
+test "par, and whether there is one, agree with a plain model" (
+  aims: [Aim; 6],
+  are_cruel: [Bool; 6],
+) {
+  set_time_limit(120s)
+  tangle = aimed(aims, are_cruel)
+  expect spelled(tangle.letters()).map(quarrel => quarrel.par()) == tangle.par()
+}

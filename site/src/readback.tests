@@ -1,6 +1,6 @@
 // Reads the page back, and expects it to say what the plain model does.
 import test_tabs { BrowserTab, css }
-import ./model { Model, Panel, pars }
+import ./model { Model, Panel }
 
 pub const people: List<Text> = ["Agnes", "Boris", "Cleo", "Dev", "Edie", "Fitz"]
 const days: List<Text> = ["Monday", "Tuesday", "Wednesday", "Thursday", "Friday", "Saturday"]
@@ -53,7 +53,7 @@ pub fn expect_page(tab: BrowserTab, model: Model) {
   for quarrel, best in model.bests {
     medal = css(".shelf [role=tab]:nth-of-type({quarrel + 1}) .medal")
     if best is some(weeks) {
-      praise = if weeks == pars[quarrel] { "a perfect " } else { "" }
+      praise = if weeks == model.pars[quarrel] { "a perfect " } else { "" }
       expect tab.attribute(medal, "aria-label") == "Kind in {praise}{weeks} weeks"
     }
   }
@@ -92,12 +92,12 @@ fn expect_notebook(tab: BrowserTab, model: Model) {
   expect tab.is_enabled("Undo") == model.can_undo()
   expect tab.texts(css(".notebook h2"))[0] == match model.quarrelers() {
     0 => "The circle turns kind"
-    1 => "The circle breaks"
+    _ if model.is_over() => "The circle breaks"
     else => "Week {game.past.size + 1}"
   }
 
-  par = pars[model.quarrel]
-  challenges: List<Text> = if model.quarrelers() <= 1 {
+  par = model.pars[model.quarrel]
+  challenges: List<Text> = if model.is_over() {
     []
   } else if game.past.size < par {
     ["Can all six be kind in {par} weeks?"]
@@ -107,15 +107,11 @@ fn expect_notebook(tab: BrowserTab, model: Model) {
 
   expect tab.texts(css(".notebook header small")) == challenges
 
-  // It names whoever is, or is about to be, left alone, and otherwise those who have promised.
+  // It names whoever is, or is about to be, left behind, and otherwise those who have promised.
   var next = copy model
   next.end_week()
   advice = tab.texts(css(".advice"))[0]
-  expect named_in(advice) == match next.quarrelers() {
-    0 => []
-    1 => [next.game().harms.find_where(harm => harm > 0) else panic("one is left")]
-    else => game.story.promised
-  }
+  expect named_in(advice) == if next.is_over() { next.holdouts() } else { game.story.promised }
 }
 
 table face_for(stamp: Str) -> Str {
@@ -171,6 +167,10 @@ pub fn expect_reply(tab: BrowserTab, model: Model, door: Int) {
 }
 
 pub fn expect_last_page(tab: BrowserTab, model: Model) {
+  expect named_in(tab.texts(css(".moral"))[0]) == model.holdouts()
+  expect tab.count(css(".portrait [data-mood=peeved]")) == model.quarrelers()
+  for who in model.holdouts() { expect tab.count(css(".portrait {face(who, "peeved")}")) == 1 }
+
   past = model.game().past
   recaps = tab.texts(css(".epilogue li"))
   expect recaps.size == past.size
@@ -181,7 +181,7 @@ pub fn expect_last_page(tab: BrowserTab, model: Model) {
       == 1
   }
 
-  par = pars[model.quarrel]
+  par = model.pars[model.quarrel]
   remark = if past.size == par {
     "Nobody could have done it faster."
   } else {

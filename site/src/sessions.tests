@@ -1,6 +1,6 @@
 // Plays generated sessions on the page, and on a plain model that shares no code with it.
 import test_tabs { BrowserTab, css, open_tab, role }
-import ./model { Model, pars }
+import ./model { Aim, Model, Tangle, aimed, pars }
 import ./readback {
   expect_comic, expect_last_page, expect_page, expect_pictures, expect_reply, named_in, people,
 }
@@ -8,10 +8,13 @@ import ./readback {
 with test_tabs
 
 const keys: List<Text> = ["a", "b", "c", "d", "e", "f"]
-const shelf: List<Text> = ["The Usual Week", "Short Fuses", "Bad Blood", "The Long Grudge"]
+
+const shelf: List<Text> = [
+  "1. The Usual Week", "2. Short Fuses", "3. Bad Blood", "4. The Long Grudge", "Your Own",
+]
 
 type Turns = Int where 0 <= it <= 5
-type Issue = Int where 0 <= it <= 3
+type Issue = Int where 0 <= it <= 4
 type Times = Int where 1 <= it <= 3
 type Upset = nothing | undo(Times) | reload | start_over | open(Issue)
 
@@ -33,7 +36,7 @@ fn knock(tab: BrowserTab, edit model: Model, door: Int) {
 fn end_week(tab: BrowserTab, edit model: Model) {
   tab.press("w")
   model.end_week()
-  is_over = model.quarrelers() <= 1
+  is_over = model.is_over()
   expect tab.is_visible(css(".epilogue")) == is_over
   if is_over {
     expect_last_page(tab, model)
@@ -61,8 +64,8 @@ fn upset(tab: BrowserTab, edit model: Model, how: Upset) {
       model.start_over()
     }
     :open(issue) => {
-      if issue == model.quarrel { return }
-      tab.click(css("[role=tab]", text: "{issue + 1}. {shelf[issue]}"))
+      if issue == model.quarrel or issue == model.pars.size { return }
+      tab.click(css("[role=tab]", text: shelf[issue]))
       model.open(issue)
     }
   }
@@ -82,10 +85,22 @@ fn play(tab: BrowserTab, edit model: Model, round: Round) {
   upset(tab, edit model, round.afterward)
 }
 
-test "the page agrees with a plain model, week after week" (issue: Issue, rounds: [Round; 5]) {
+// Only the four are on the shelf if the link is refused.
+fn follow_link(edit model: Model, tangle: Tangle) -> BrowserTab {
+  tab = open_tab("/?quarrel={tangle.letters()}")
+  if tangle.par() is some(par) { model.add_homemade(tangle, par) } else { tab.click("OK") }
+  tab
+}
+
+test "the page agrees with a plain model, week after week" (
+  aims: [Aim; 6],
+  are_cruel: [Bool; 6],
+  issue: Issue,
+  rounds: [Round; 5],
+) {
   set_time_limit(120s)
-  tab = open_tab("/")
   var model = Model {}
+  tab = follow_link(edit model, aimed(aims, are_cruel))
   upset(tab, edit model, :open(issue))
   for round in rounds { play(tab, edit model, round) }
 }
@@ -93,7 +108,7 @@ test "the page agrees with a plain model, week after week" (issue: Issue, rounds
 // Does what the hints say, and expects to be done in the week that each of them names.
 fn follow_hints(tab: BrowserTab, edit model: Model) {
   var forecasts = List<Text>()
-  while model.quarrelers() > 1 {
+  while not model.is_over() {
     tab.click(role(:button, "Hint"))
     advice = tab.texts(css(".advice"))[0]
     forecasts.push(advice)
@@ -139,6 +154,32 @@ test "long games in each quarrel agree with the model, through their endings and
 
   follow_hints(tab, edit model)
   expect model.bests[issue] == pars[issue]
+}
+
+test "homemade games agree with the model, through a break, Undo, the hints and both medals" {
+  set_time_limit(120s)
+  (tangle, wastes_a_week) = each(
+    (Tangle { victims: [1, 0, 0, 0, 0, 0], harms: [1, 1, 1, 2, 2, 1] }, true),
+    (Tangle { victims: [1, 2, 0, 2, 1, 2], harms: [1, 2, 1, 2, 1, 2] }, true),
+    (Tangle { victims: [1, 2, 3, 4, 0, 0], harms: [2, 1, 1, 1, 1, 2] }, false),
+  )
+  var model = Model {}
+  tab = follow_link(edit model, tangle)
+
+  // Everyone but Agnes is called on, which leaves her in a ring.
+  for _ in 0..2 {
+    for door in 1..6 { knock(tab, edit model, door) }
+    expect_page(tab, model)
+    end_week(tab, edit model)
+  }
+
+  expect model.is_over() and model.quarrelers() > 1
+  for how in [Upset.open(0), :reload, :open(4), :undo(2)] { upset(tab, edit model, how) }
+  follow_hints(tab, edit model)
+  expect (model.game().past.size > model.pars[4]) == wastes_a_week
+  upset(tab, edit model, :start_over)
+  follow_hints(tab, edit model)
+  expect model.bests[4] == model.pars[4]
 }
 
 test "random clicks and reloads never crash the page" {
