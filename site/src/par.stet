@@ -31,6 +31,7 @@ pub proof fn par_is_never_beaten(quarrel: Quarrel, talks: Mediation) {
   }
 }
 
+// Each of the four has a game written out here, and the search finds one for the rest.
 pub proof fn par_can_be_reached(quarrel: Quarrel) {
   claim can_turn_kind(quarrel.circle(), quarrel.par())
 
@@ -44,7 +45,7 @@ pub proof fn par_can_be_reached(quarrel: Quarrel) {
   } else if quarrel is :short_fuses {
     first = told(opening, :agnes, [:agnes, :boris, :dev, :edie])
     leads_to_kindness(told(first.outcome(), :dev, [:dev, :edie, :fitz, :boris, :cleo]), 1)
-    leads_to_kindness(first, 2)
+    leads_to_kindness(first, 2)  // Each game is followed back to its first week.
   } else if quarrel is :bad_blood {
     first = told(opening, :boris, [:boris, :cleo, :edie])
     second = told(first.outcome(), :dev, [:dev, :agnes, :cleo])

@@ -51,14 +51,6 @@ pub fn read_tangle(letters: Str) -> Circle? {
 pub proof fn has_one_spelling(tangle: Circle, letters: Str) {
   require every doer: Neighbor { does_harm(tangle, doer) }
   claim (read_tangle(letters) == tangle) == (letters == spell(tangle))
-
-  if read_tangle(letters) == tangle {
-    prove every seat in 0..6 { letters[seat] == spell(tangle)[seat] }
-  }
-
-  if letters == spell(tangle) and read_tangle(letters) is some(found) {
-    prove every doer: Neighbor { found.deed(doer) == tangle.deed(doer) }
-  }
 }
 
 // All six pick on somebody else, and some version wins a promise.

@@ -42,11 +42,8 @@ proof fn goes_on_at_a_gap(circle: Circle) {
 }
 
 proof fn promises_come_from_gaps(version: Telling) {
-  claim if is_gap(version.circle, version.start) { wins_a_promise(version) } by {
-    cases version.start
-  }
-
-  claim if wins_a_promise(version) { has_gap(version.circle) } by { cases version.start }
+  claim if is_gap(version.circle, version.start) { wins_a_promise(version) }
+  claim if wins_a_promise(version) { has_gap(version.circle) }
 }
 
 // If the first one's promise would close the last gap, the second one's leaves another.
