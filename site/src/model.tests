@@ -43,7 +43,9 @@ pub fn aimed(aims: [Aim; 6], are_cruel: [Bool; 6]) -> Tangle {
 
 pub fn Tangle.letters(self) -> Text {
   var letters = ""
-  for who in 0..6 { letters.push("abcdefABCDEF"[@victims[who] + 6 * (@harms[who] - 1)]) }
+  for who in 0..6 {
+    letters.push("abcdefABCDEF"[@victims[who] + 6 * (@harms[who] - 1)])
+  }
 
   letters
 }
@@ -98,7 +100,9 @@ pub fn Model.is_over(self) -> Bool {
   [0, 1, 2, 3, 4, 5].all(first => tangle.willing(first).is_empty())
 }
 
-pub fn Model.holdouts(self) -> List<Int> { [0, 1, 2, 3, 4, 5].filter(who => @game().harms[who] > 0) }
+pub fn Model.holdouts(self) -> List<Int> {
+  [0, 1, 2, 3, 4, 5].filter(who => @game().harms[who] > 0)
+}
 
 pub fn Model.panels(self) -> List<Panel> {
   harms = @game().harms

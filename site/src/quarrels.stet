@@ -94,6 +94,12 @@ pub fn Quarrel.circle(self) -> Circle {
   }
 }
 
+// No ring of quarrelers can break one of the four.
+pub proof fn the_four_break_with_one_left(quarrel: Quarrel, circle: Circle) {
+  require quarrel is not :homemade(_) and circle.targets == quarrel.circle().targets
+  claim (circle.ending() is not none) == (Neighbor.all.count(who => does_harm(circle, who)) <= 1)
+}
+
 // The fewest weeks in which the circle can be turned kind. For a homemade one that takes a search,
 // of some milliseconds.
 pub fn Quarrel.par(self) -> Int {

@@ -169,7 +169,9 @@ pub fn expect_reply(tab: BrowserTab, model: Model, door: Int) {
 pub fn expect_last_page(tab: BrowserTab, model: Model) {
   expect named_in(tab.texts(css(".moral"))[0]) == model.holdouts()
   expect tab.count(css(".portrait [data-mood=peeved]")) == model.quarrelers()
-  for who in model.holdouts() { expect tab.count(css(".portrait {face(who, "peeved")}")) == 1 }
+  for who in model.holdouts() {
+    expect tab.count(css(".portrait {face(who, "peeved")}")) == 1
+  }
 
   past = model.game().past
   recaps = tab.texts(css(".epilogue li"))
