@@ -6,7 +6,7 @@ A puzzle in the form of a comic. Six neighbors have done the same six things to 
 2. **Knock on doors** (A to F) to tell that version. Those who look unprovoked may promise to soften.
 3. **Let the week pass** (W), and go on until the circle breaks or turns kind.
 
-There are four quarrels, each with a fewest number of weeks to aim for. There's a hint and an Undo (U), and your progress stays in the browser.
+There are four quarrels, each with a fewest number of weeks to aim for. There's a hint and an Undo (U), and your progress stays in the browser. In the fifth tab, Your Own, you can tangle more of them, and "Copy link" sends any quarrel to a friend.
 
 It's written in Stet, whose pages are experimental, and it has only been tried in Chromium. These commands need Node 22.15 or later, and some tests need Chromium.
 
@@ -18,7 +18,7 @@ It's written in Stet, whose pages are experimental, and it has only been tried i
 ## The limits of saving
 
 - **A crash may lose the latest moves,** and a medal that they won. That was about five seconds' worth in Chromium, and can be a minute's.
-- **There's one save for all four quarrels.** If two tabs save within a few milliseconds, one change is lost, even if they're in different quarrels. A tab whose save has failed says so, and if another tab then saves, the first one's progress is never saved.
+- **There's one save for all the quarrels.** If two tabs save within a few milliseconds, one change is lost, even if they're in different quarrels. A tab whose save has failed says so, and if another tab then saves, the first one's progress is never saved.
 
 ## The rules
 
@@ -56,32 +56,37 @@ The spec leaves these open, and this is what the page decides:
 For homemade quarrels and links:
 
 - **Which tangles can be played?** Each neighbor is petty or cruel to any other, and some version has to win a promise. Par is the fewest weeks in which it can be turned kind. A tangle that equals one of the four is that quarrel.
-- **What does Your Own show?** The homemade quarrel that was last open, even with no move in it, or else the editor.
+- **What does Your Own show?** The homemade quarrel that was last open, even with no move in it, or else the editor. The tab wears that quarrel's medal. The Long Grudge's last page leads there, and a homemade one's leads to the editor.
 - **What does the editor begin with?** The opening of the quarrel that's open. Nothing is saved until Play, and Cancel or Escape goes back to that quarrel just as it was. The game's keys do nothing meanwhile.
 - **What does it list?** The homemade quarrels that have a move or a medal, last opened first. One that's undone or started over, with no medal, leaves the list.
 - **What's a surprise?** A random tangle of the chosen par, other than the one in the editor.
 - **What's in a link?** The page's address, and `?quarrel=` with the initials of Agnes's to Fitz's targets, capital for cruel. It's followed once, and then taken out of the address. If it can't be played, the page opens as it would without it, and says so until that's dismissed or the page is reloaded.
-- **What about such a quarrel in a save?** It's an unknown one.
-- **Where do messages go?** In the page, which makes room for them, so they cover no words. Each has one button.
+- **What about such a quarrel in a save?** It's an unknown one. If a damaged save has lost the order in which the homemade ones were opened, they're still listed.
+- **Where do messages go?** In the page, which makes room for them, so they cover no words. Each has one button. That goes for a failed save too, which is told again only after a save has worked.
+- **Where's the comic on a narrow screen?** Straight after the wheel, the doors and the notebook. The wheel's two buttons stay in sight beside it.
 
 ## What's proved
 
 These hold for every circle and every beginning, in calls that return.
 
 - **The telling.** Its six scenes are the current deeds, once each and in order, from the chosen beginning.
-- **How a deed reads.** If its doer was harmed in an earlier scene, it's patience when it's milder than the first such harm, and revenge when it isn't. Otherwise it's an attack, or a kindness if it's kind. In the four quarrels, each neighbor is the target of just one other, so the first harm is the only one.
+- **How a deed reads.** If its doer was harmed in an earlier scene, it's patience when it's milder than the worst such harm, and revenge when it isn't. Its scene names that harm, or the earliest on a tie. Otherwise it's an attack, or a kindness if it's kind. In the four quarrels, each neighbor is the target of just one other, so nobody is harmed twice.
 - **The blame.** A version blames exactly those whom it shows attacking, and always somebody until the circle is kind. The one who started it is among them, and nobody does harm earlier.
 - **The doors.** A neighbor agrees to soften exactly when they look unprovoked and somebody else does too. If they alone look unprovoked, they reject the version. The rest are already kind, or else were provoked and feel justified. Wording a reply never panics.
 - **A week.** All of its promises come from one version, and a second knock wins nothing more. When it passes, those who promised soften by exactly one step, and no other deed changes.
 - **The past.** A week passes only if it won a promise, and is then recorded just as it was. Each week begins with the circle that the last one left.
-- **The endings.** One is declared exactly when at most one neighbor does harm, and a broken circle names that neighbor. No version then shows revenge or would soften anybody. If it's the kind ending, every version shows six kindnesses.
+- **The endings.** One is declared exactly when no version would soften anybody, which in the four quarrels is when at most one neighbor does harm. A broken circle names all who still do, and every version blames just one of them. If only one is left, no version shows revenge. If it's the kind ending, every version shows six kindnesses.
+- **You're never stuck.** A week that begins in a circle that hasn't ended can always lead to a kind one.
 - **The hints' search.** The week that it suggests can be played, and leads to a kind circle in the number of weeks that it gives. No way is quicker, even one that begins with a kindness. It always ends, and gives up only if there's no way.
 
-These hold for the four quarrels, whatever moves and results have been saved.
+These hold for every quarrel, homemade or not, whatever moves and results have been saved.
 
-- **Par.** No game turns a quarrel kind in fewer weeks than its par. That proof doesn't use the search.
+- **What opens.** All six begin by harming somebody else, and some version wins a promise. Every such tangle is accepted, and gives a quarrel with just that tangle. No homemade one equals one of the four.
+- **Spelling.** A tangle's six letters read back as that tangle, and no other text does. Which letter stands for whom, and getting them into and out of an address, are only tested.
+- **Surprises.** One has the par that was asked for, and differs from the tangle that it was told to avoid. It's drawn again until it does, and that this is quick was only measured.
+- **Par.** Some game turns a quarrel kind in exactly its par, and none in fewer weeks. For the four, that proof doesn't use the search.
 - **Saved moves.** A game is always one that the rules allow from its quarrel's opening, and each promise in it comes from a saved knock at that door with that version. A new move does what the rules say, and is saved only if it changed the game.
-- **Undo and starting over.** Undo goes back by exactly one move, and starting over goes back to the opening. Neither changes a medal or another quarrel, and a move doesn't change another quarrel.
+- **Undo and starting over.** Undo goes back by exactly one move, and starting over goes back to the opening. Neither changes a medal or another quarrel, and a move doesn't change another quarrel. Opening one changes no game or medal.
 - **Medals.** The move that turns a circle kind records its weeks, unless the medal is already better, and no other move changes a medal. None shows fewer weeks than par, or more than 11. A saved result that's possible is believed.
 
 These are about the page.
@@ -96,17 +101,18 @@ These are about the page.
 
 ## What's only tested
 
-- All that's drawn and written, and that the wheel, the doors and the keys give the rules the right beginning and door. Generated sessions in all four quarrels, with Undo, reloads, starting over and changes of quarrel, are compared with a plain model. That covers whom the captions, the blame, the replies, the advice and the last page name, and the stamps, habits, week, challenge, score and medals. Eight whole games also compare the faces in the pictures.
+- All that's drawn and written, and that the wheel, the doors and the keys give the rules the right beginning and door. Generated sessions in the four quarrels and a generated homemade one, with Undo, reloads, starting over and changes of quarrel, are compared with a plain model. That covers whom the captions, the blame, the replies, the advice and the last page name, and the stamps, habits, week, challenge, score and medals. Fourteen whole games also compare the faces in the pictures.
 - That the comic shows the version on which the week's promises were made, and that the last page is only open on an ending. Each is a `tested claim`, which is checked after each event in the page tests.
-- That each par can be reached. A test plays each quarrel in that many weeks.
+- The editor: what it shows, that its keys and Cancel change nothing, and which quarrels it lists, in what order.
+- Copying a link, following it once, and the message for one that's refused.
+- That messages cover nothing, that a week fits a 390 by 844 phone, and that every button fits 1024 by 700.
 - The hints' words, by following them to the end of each quarrel.
 - Saving and loading, a browser that can't save, and two tabs at once, including that a press changes only the game that's on the screen.
 - That a damaged save reads as a sound one with the rest would, for generated damage to any of its parts, and that no next steps lose more. Also when its message comes and goes.
-- That a held letter acts once, which taps and fingers the wheel ignores, and who gets the arrows.
+- That a held letter acts once, which taps and fingers the wheel ignores, that a double click knocks once, and who gets the arrows.
 - That a medal can be read without a mouse, that W and U work just when their buttons do, that a tap turns the wheel only on a face, and that dialogs open at their headings.
-- That you're never stuck: in each quarrel, every one of the 729 circles that hasn't broken can still be turned kind.
 
-No rule of the game rests on a check at run time. Some sums and indexes keep the compiler's guards, and the wheel panics on an angle that isn't finite.
+A tangle is checked as it comes from the editor, a link or a save. No other rule of the game rests on a check at run time. Some sums and indexes keep the compiler's guards, and the wheel panics on an angle that isn't finite.
 
 ## The code
 
@@ -115,16 +121,16 @@ It's in site/src, where tests and styles sit beside the file that they're for.
 | Part | Files |
 |-|-|
 | Rules | neighbors, circle, telling, verdict, mediation |
-| Quarrels, saving and hints | quarrels, par, casefile, salvage, planner, hint |
+| Quarrels, saving and hints | tangle, quarrels, par, surprise, casefile, salvage, planner, hint |
 | Words | captions, replies |
-| State and keys | game, commands, starting_over |
-| Views | app, shelf, wheel, blame, comic, street, notebook, epilogue, help, damage_notice, icon_button |
+| State and keys | game, commands, starting_over, links |
+| Views | app, shelf, wheel, blame, comic, street, notebook, epilogue, editor, collection, help, notices, icon_button |
 | Drawings | faces, picture, props, house, wheel_face, dial |
 | Generated sessions (.tests) | sessions, model, readback |
-| Other tests with no code beside them | saving, and the shared steps in playing |
+| Other tests with no code beside them | saving, layout, and the shared steps in playing |
 
 The search's lemmas are in site/src/proofs. The longest proofs are saved in proofs/found, and after a change to a quarrel or a rule, `stet prove --thorough` finds them again.
 
-The page uses Stet's look, icons, dialogs, tabs, toasts, tooltips and shortcuts. It leaves out extra/undo, because a saved game is already a list of moves, and dropping the last one works after a reload too. Replies aren't toasts, because each belongs over the door that it came from, and should stay until it's been read.
+The page uses Stet's look, icons, dialogs, tabs, tooltips and shortcuts. It leaves out extra/undo, because a saved game is already a list of moves, and dropping the last one works after a reload too. Messages aren't toasts, which float over the page's words. The editor's list isn't an extra/data_table, since it's a column of picture buttons in one fixed order. Replies aren't toasts, because each belongs over the door that it came from, and should stay until it's been read.
 
 Match an optional variant with `is some(:kind)`, and not with `==`. Stet 56's build for the browser gets `ending() == some(:kind)` wrong.
