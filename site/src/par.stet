@@ -6,6 +6,7 @@ import ./neighbors { Neighbor }
 import ./planner { can_turn_kind, counts_real_games }
 import ./quarrels { Quarrel }
 import ./telling { Telling }
+import ./verdict { looks_unprovoked }
 
 // Whether a game can take this long to turn the quarrel kind.
 pub fn is_possible_result(quarrel: Quarrel, weeks: Int) -> Bool {
@@ -95,6 +96,17 @@ proof fn two_weeks_are_too_few(quarrel: Quarrel, first: Week, second: Week) {
     cases first.version.start
     cases second.version.start
   }
+
+  // Each step of softening takes a version that blames them. This spares the prover from trying
+  // every choice of doors.
+  prove every who: Neighbor {
+    second.outcome().deed(who).conduct.harm
+      >= first.version.circle.deed(who).conduct.harm - hearings(first, who) - hearings(second, who)
+  }
+}
+
+spec fn hearings(week: Week, who: Neighbor) -> Int {
+  if looks_unprovoked(week.version, who) { 1 } else { 0 }
 }
 
 // The Long Grudge's circle is written out, which keeps this search within the prover's limit.
