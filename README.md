@@ -2,7 +2,7 @@
 
 A puzzle in the form of a comic. Six neighbors have done the same six things to one another every week for years. You're their mediator, and all that you can choose is where the story begins.
 
-1. **Turn the wheel,** by dragging it, tapping a face or pressing ← and →. The comic retells the same deeds as attacks, revenge or remarkable patience.
+1. **Turn the wheel,** by dragging it, tapping a face or pressing ← and →. The comic retells the same deeds as attacks, revenge or remarkable patience. It turns all week.
 2. **Knock on doors** (A to F) to tell that version. Those who look unprovoked may promise to soften.
 3. **Let the week pass** (W), and go on until the circle breaks or turns kind.
 
@@ -36,10 +36,10 @@ The spec leaves these open, and this is what the page decides:
 - **What if someone was harmed several times?** They're judged against the worst of the harms that were told earlier, and the earliest on a tie. The panel and their excuse name that one.
 - **What's all the blame?** A version blames everyone whom it shows attacking. A neighbor has all of it if they're the only one.
 - **When does a deed change?** When the week passes. If it changed at the door, the last quarreler would always have all the blame, and the circle could never turn kind.
-- **How many versions can be carried?** Any number can be tried, but once one wins a promise, it's the only one for that week.
+- **How many versions can be carried?** Any number can be tried, but once one wins a promise, it's the only one that can win any that week. That's the version that was told.
 - **When does it end?** The circle turns kind when all six deeds are kind, and breaks when harm remains and no version would win a promise. Several may be left, and may still show revenge. The warning, the last page and its portrait show them all.
 - **What if it takes longer than par?** Once the week's number is above par, the notebook says "Past the perfect 3 weeks. Can all six still be kind?", with that quarrel's number.
-- **Who started it?** For each week, the last page names the first neighbor whom that version showed attacking.
+- **Who started it?** For each week, the last page names the first neighbor whom the version that was told showed attacking, wherever the wheel pointed when the week passed.
 - **What does a held key do?** U, W or a door's key acts once, until it's let go. An arrow goes on turning the wheel.
 - **Who gets the arrows?** The wheel does, after a click or a tap on a quarrel's tab too. Someone who reaches the tabs by the Tab key moves among them with the arrows.
 - **What's a double click on the wheel?** One tap. A tap does nothing if it comes down within half a second and 20 pixels of where the last was lifted, even if that one did nothing too. A drag always works. While one finger holds the wheel, the others are ignored, and they don't take over when it lifts.
@@ -53,12 +53,20 @@ The spec leaves these open, and this is what the page decides:
   - The page says "Some of your saved progress couldn't be read." until that's dismissed, or a promise or a week is saved. Undo, starting over and opening a quarrel leave it up. Those, and dismissing it, save what was read, so it doesn't come back after a reload, and it goes from other tabs.
   - Before the old text is replaced, it's set aside under "progress.unread". If there's no room for that, a save that was partly read is replaced anyway, and one that couldn't be read at all is left, so that saving fails.
 
+For the wheel, once the week has a promise:
+
+- **Does it still turn?** Just as before one. The comic, its colors and the line of blame follow, with this week's deeds. Turning isn't a move, and isn't saved.
+- **How is the version that was told shown?** The wheel marks its beginning. The banner says "ON THE RECORD" there, and "IT ALL BEGAN…" anywhere else, where "Back to my story" turns it back.
+- **What's said at a door while it's turned away?** A neighbor answers the version that's showing, and may feel justified or reject it. One who would have promised says instead that you told somebody another story, and promises nothing, since a week has one version. One who has promised stands by that, whatever is showing.
+- **And in the notebook?** The promises stay. Its advice sends you back to your story for more, and a hint that has doors to call on names the beginning again.
+- **When does it turn back by itself?** On a reload, on opening a quarrel, on an Undo that takes back a week, and when another tab saves. Any other Undo, passing the week, starting over and canceling the editor leave it where it is.
+
 For homemade quarrels and links:
 
 - **Which tangles can be played?** Each neighbor is petty or cruel to any other, and some version has to win a promise. Par is the fewest weeks in which it can be turned kind. A tangle that equals one of the four is that quarrel.
 - **What does Your Own show?** The homemade quarrel that was last open, even with no move in it, or else the editor. The tab wears that quarrel's medal. The Long Grudge's last page leads there, and a homemade one's leads to the editor.
 - **What does the editor begin with?** The opening of the quarrel that's open. Nothing is saved until Play, and Cancel or Escape goes back to that quarrel just as it was. The game's keys do nothing meanwhile.
-- **What does it list?** The homemade quarrels that have a move or a medal, last opened first. One that's undone or started over, with no medal, leaves the list.
+- **What does it list?** The homemade quarrels that have a move or a medal, last opened first. One that's undone or started over, with no medal, leaves the list. Beside the editor, the list may run to the foot of the window before it scrolls.
 - **What's a surprise?** A random tangle of the chosen par, other than the one in the editor.
 - **What's in a link?** The page's address, and `?quarrel=` with the initials of Agnes's to Fitz's targets, capital for cruel. It's followed once, and then taken out of the address. If it can't be played, the page opens as it would without it, and says so until that's dismissed or the page is reloaded.
 - **What about such a quarrel in a save?** It's an unknown one. If a damaged save has lost the order in which the homemade ones were opened, they're still listed.
