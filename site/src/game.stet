@@ -94,7 +94,7 @@ pub fn turn_by(notches: Int) { turn_to(@notch + notches) }
 
 pub fn knock(door: Neighbor) {
   leave_doorstep()
-  @visit = Visit { door, words: reply(@version, door, @talks.week.promised.has(door)) }
+  @visit = Visit { door, words: reply(@talks, @version.start, door) }
   record(:knock(@version.start, door))
 }
 

@@ -1,12 +1,12 @@
 import ./circle { Conduct }
 import ./faces { Face, Figure, Mood, color }
+import ./mediation { Answer }
 import ./neighbors { Neighbor }
 import ./props { Noise }
-import ./verdict { Verdict }
 
 // Its owner watches from the window until there's a knock, and goes back there after slamming the
 // door.
-pub view House(who: Neighbor, conduct: Conduct, answer: Verdict?) {
+pub view House(who: Neighbor, conduct: Conduct, answer: Answer?) {
   is_open = answer is not none and answer is not some(:rejects)
   mood = expression(answer, conduct)
 
@@ -45,9 +45,10 @@ pub view House(who: Neighbor, conduct: Conduct, answer: Verdict?) {
   </svg>
 }
 
-table expression(answer: Verdict?, conduct: Conduct) -> Mood {
+table expression(answer: Answer?, conduct: Conduct) -> Mood {
   _                      | :kind => :happy
-  some(:softens)         | _     => :sheepish
+  some(:promises)        | _     => :sheepish
+  some(:has_promised)    | _     => :sheepish
   some(:rejects)         | _     => :furious
   some(:feels_justified) | _     => :serene
   _                      | _     => :peeved

@@ -6,6 +6,15 @@ import ./verdict { hear, looks_unprovoked }
 
 pub data Week { version: Telling, promised: List<Neighbor> = [] }
 
+// What a knock is met with. It's the neighbor's verdict, unless the week's promises come first.
+pub type Answer =
+  | promises
+  | has_promised
+  | compares_notes
+  | rejects
+  | feels_justified
+  | already_kind
+
 pub type Mediation { pub readonly week: Week, pub readonly past: List<Week> }
   // Every promise was won by this week's version, and nobody has promised twice.
   claim is_fair(@week)
@@ -46,12 +55,38 @@ pub fn Mediation.circle(self) -> Circle { @week.version.circle }
 
 pub fn Mediation.has_begun(self) -> Bool { not (@past.is_empty() and @week.promised.is_empty()) }
 
-// Once a version has won a promise, it's the only one that can be told that week.
+// Once a version has won a promise, it's the only one that can win any that week.
 pub fn Mediation.settled_start(self) -> Neighbor? {
   claim (result is none) == @week.promised.is_empty()
   claim if result is some(start) { start == @week.version.start }
 
   if @week.promised.is_empty() { none } else { @week.version.start }
+}
+
+pub fn Mediation.answer(self, start: Neighbor, door: Neighbor) -> Answer {
+  spec verdict = hear(Telling { circle: @circle(), start }, door)
+
+  // Nobody goes back on their word, whatever version they hear next.
+  claim (result == :has_promised) == @week.promised.has(door)
+
+  // Anyone else answers the version that's at their door, though a second one wins no promise.
+  claim if not @week.promised.has(door) {
+    (result == :rejects) == (verdict == :rejects)
+      and (result == :feels_justified) == (verdict == :feels_justified)
+      and (result == :already_kind) == (verdict == :already_kind)
+  }
+
+  claim if result == :compares_notes {
+    not @week.promised.is_empty() and start != @week.version.start
+  }
+
+  if @week.promised.has(door) { return :has_promised }
+  match hear(Telling { circle: @circle(), start }, door) {
+    :softens => if (@settled_start() else start) == start { :promises } else { :compares_notes }
+    :rejects => :rejects
+    :feels_justified => :feels_justified
+    :already_kind => :already_kind
+  }
 }
 
 // Tells the version that begins with `start` at one door. Returns whether that won a new promise.
@@ -64,6 +99,9 @@ pub fn Mediation.knock(edit self, start: Neighbor, door: Neighbor) -> Bool {
 
   claim if not result { identical(self, old self) }
   claim @circle() == old @circle() and @past == old @past
+
+  // Every promise that's spoken is recorded, and no other.
+  claim result == (old @answer(start, door) == :promises)
 
   if (@settled_start() else start) != start or @week.promised.has(door) { return false }
   version = Telling { circle: @circle(), start }

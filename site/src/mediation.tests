@@ -22,6 +22,17 @@ test "a second version can't be told in the same week" {
   expect not mediation.knock(:agnes, :agnes)
 }
 
+test "a second version is answered, but wins no promise and takes none back" {
+  var mediation = Mediation(Quarrel.usual_week.circle())
+  expect mediation.answer(:boris, :cleo) == :promises
+  expect mediation.knock(:agnes, :agnes)
+  expect Neighbor.all.map(door => mediation.answer(:boris, door)) == [
+    :has_promised, :compares_notes, :compares_notes, :feels_justified, :compares_notes,
+    :feels_justified,
+  ]
+  expect mediation.answer(:agnes, :boris) == :promises
+}
+
 test "the circle turns kind if the last ones soften together, and breaks if one is left" {
   var mediation = Mediation(Quarrel.usual_week.circle())
   play_week(edit mediation, :agnes, [:agnes, :boris, :edie])

@@ -1,17 +1,21 @@
 // What the neighbors say on their doorsteps.
 import ./captions { instrument }
 import ./circle { Conduct }
+import ./mediation { Mediation }
 import ./neighbors { Neighbor }
 import ./telling { Telling }
-import ./verdict { hear }
 
-pub fn reply(version: Telling, who: Neighbor, has_promised: Bool) -> Text {
+pub fn reply(talks: Mediation, start: Neighbor, who: Neighbor) -> Text {
   claim never panics
 
-  if has_promised { return "You have my word already. Give me until next week." }
-  scene = version.scene(who)
-  match hear(version, who) {
-    :softens => promise(who, scene.deed.conduct)
+  scene = Telling { circle: talks.circle(), start }.scene(who)
+  match talks.answer(start, who) {
+    :promises => promise(who, scene.deed.conduct)
+    :has_promised => "You have my word already. Give me until next week."
+    :compares_notes => {
+      witness = talks.week.promised[0]
+      "Perhaps. But we compare notes, and you told {witness.title} another story. One a week!"
+    }
     :rejects => "So it’s all my fault, and nobody else’s? {dismissal(who)}"
     :already_kind => small_talk(who)
     :feels_justified => {

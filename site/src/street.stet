@@ -3,7 +3,6 @@ import ./circle { Conduct }
 import ./game
 import ./house { House }
 import ./neighbors { Neighbor }
-import ./verdict { hear }
 
 pub view Street() {
   <section aria-label="The street">
@@ -27,7 +26,7 @@ pub view Street() {
 view Door(who: Neighbor, conduct: Conduct) {
   live has_promised = game.talks.week.promised.has(who)
   live answer = if @has_promised or game.visit?.door == who {
-    some(hear(game.version, who))
+    some(game.talks.answer(game.version.start, who))
   } else {
     none
   }
