@@ -62,7 +62,7 @@ view Advice() {
   if game.ending is some(ending) {
     <Moral ending={ending}/>
   } else if game.wants_hint {
-    <b>"Hint: "</b> {hint(game.talks)}
+    <b>"Hint: "</b> {hint(game.talks, game.version.start)}
   } else if game.talks.week.outcome().ending() is some(:broken(holdouts)) {
     if holdouts.size == 1 {
       <b>"That leaves only {names(holdouts)}."</b>
