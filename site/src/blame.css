@@ -10,7 +10,6 @@
   background: var(--page-white);
 }
 
-.caught { background: var(--yellow); }
 p { margin: 0; font: 0.98rem/1.15 var(--font-story); text-align: center; text-wrap: balance; }
 
 /* In one column the wheel scrolls out of sight, so its buttons stay with the comic and the doors. */

@@ -8,17 +8,13 @@ import ./verdict { blamed }
 pub view Blame() {
   live culprits = blamed(game.version)
 
-  <div class="blame" class.caught={game.is_caught_out}>
+  <div class="blame">
     <IconButton label="Begin a day earlier" on.click={game.turn_by(-1)}>
       <Icon name={icons.arrow_left}/>
     </IconButton>
     <p aria-live="polite">
-      if game.is_caught_out {
-        <b>"Neighbors compare notes!"</b> " Let the week pass before you change your story."
-      } else {
-        "This version blames " <b>{names(@culprits)}</b>
-        if @culprits.size == 1 { " alone." } else { "." }
-      }
+      "This version blames " <b>{names(@culprits)}</b>
+      if @culprits.size == 1 { " alone." } else { "." }
     </p>
     <IconButton label="Begin a day later" on.click={game.turn_by(1)}>
       <Icon name={icons.arrow_right}/>

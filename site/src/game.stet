@@ -38,20 +38,21 @@ pub var is_editing = false
 pub var is_epilogue_open = false
 pub var wants_hint = false
 pub var visit: Visit? = none
-var chosen_notch = 0
-
-// Whether the mediator has just tried to change a version that's already been believed.
-pub var is_caught_out = false
 
 // Whether part of the save couldn't be read, and that has yet to be dismissed or played on from.
 pub var is_loss_news = damaged_text() is not none
 
-pub live is_settled = @talks.settled_start() is not none
-pub live notch = nearest_notch(@chosen_notch, @talks.settled_start() else start_at(@chosen_notch))
-pub live version = Telling { circle: @talks.circle(), start: start_at(@notch) }
+// The beginning of the version that this week's promises were made on.
+pub live told = @talks.settled_start()
+pub live is_settled = @told is not none
 
-// The comic shows the version that the week's promises were made on.
-tested claim if @is_settled { @version == @talks.week.version }
+// Where the wheel points. It's no part of the game, and isn't saved.
+pub var notch = nearest_notch(0, @told else :agnes)
+pub live version = Telling { circle: @talks.circle(), start: start_at(@notch) }
+pub live is_on_record = @told is some(start) and start == @version.start
+
+// Under the banner "ON THE RECORD", the comic shows the version that the promises were made on.
+tested claim if @is_on_record { @version == @talks.week.version }
 
 // A last page is never left waiting, to open on some later ending that nobody asked to read.
 tested claim if @is_epilogue_open { @ending is not none }
@@ -63,11 +64,12 @@ pub fn collection() -> List<Quarrel> { @saved.value.collection() }
 pub fn is_won() -> Bool { @ending is some(:kind) }
 
 pub fn open_quarrel(chosen: Quarrel) {
-  stay_put()
+  put_away()
   @wants_hint = false
   close_editor()
   set_damage_aside()
   @saved.change(it => it.open(chosen))
+  turn_back()
 }
 
 pub fn open_your_own() {
@@ -86,21 +88,24 @@ pub fn close_editor() {
 
 pub fn turn_to(wanted: Int) {
   if wanted == @notch { return }
-  leave_doorstep()
-  if @is_settled { @is_caught_out = true } else { @chosen_notch = wanted }
+  @visit = none
+  @notch = wanted
 }
 
 pub fn turn_by(notches: Int) { turn_to(@notch + notches) }
 
+pub fn turn_back() {
+  if @told is some(start) { turn_to(nearest_notch(@notch, start)) }
+}
+
 pub fn knock(door: Neighbor) {
-  leave_doorstep()
   @visit = Visit { door, words: reply(@talks, @version.start, door) }
   record(:knock(@version.start, door))
 }
 
 pub fn end_week() {
   if @is_settled {
-    stay_put()
+    put_away()
     record(:end_week)
     @wants_hint = false
   }
@@ -114,12 +119,14 @@ pub fn toggle_hint() { @wants_hint = not @wants_hint }
 
 pub fn undo() {
   if not @has_begun { return }
-  stay_put()
+  takes_back_a_week = not @is_settled
+  put_away()
   change_shown(it => it.undo())
+  if takes_back_a_week { turn_back() }
 }
 
 pub fn start_over(chosen: Quarrel) {
-  stay_put()
+  put_away()
   change_shown(it => it.start_over(chosen))
 }
 
@@ -163,24 +170,14 @@ fn set_damage_aside() {
 
 fn catch_up() {
   put_away()
+  turn_back()
   look_for_damage()
 }
 
 fn look_for_damage() { @is_loss_news = damaged_text() is not none }
 
-// Keeps the wheel where it is, through a change that may free it.
-fn stay_put() {
-  put_away()
-  @chosen_notch = @notch
-}
-
 // A reply and a last page belong to the game as it was.
 fn put_away() {
-  leave_doorstep()
-  show_epilogue(false)
-}
-
-fn leave_doorstep() {
   @visit = none
-  @is_caught_out = false
+  show_epilogue(false)
 }

@@ -126,14 +126,18 @@ pub fn Model.attackers(self) -> List<Int> {
   @panels().filter(panel => panel.stamp == "Attack").map(panel => panel.doer).sorted()
 }
 
-pub fn Model.turn(edit self, notches: Int) {
-  @first = (@first + notches).floor_mod(6)
-  @hold_wheel()
+pub fn Model.told(self) -> Int? {
+  if @game().story.promised.is_empty() { none } else { @game().story.first }
 }
+
+pub fn Model.is_turned_away(self) -> Bool { @told() is some(told) and told != @first }
+
+pub fn Model.turn(edit self, notches: Int) { @first = (@first + notches).floor_mod(6) }
 
 pub fn Model.knock(edit self, door: Int) {
   var game = @game()
   if game.story.promised.has(door) or not @attackers().has(door) or @attackers().size < 2 { return }
+  if @is_turned_away() { return }
   game.story.first = @first
   game.story.accused = @panels().filter(panel => panel.stamp == "Attack")[0].doer
   game.story.promised.push(door)
@@ -151,24 +155,21 @@ pub fn Model.end_week(edit self) {
 }
 
 pub fn Model.undo(edit self) {
+  weeks = @game().past.size
   if @can_undo() { _ = @histories[@quarrel].pop() }
-  @hold_wheel()
+  if @game().past.size < weeks { @turn_back() }
 }
 
 pub fn Model.start_over(edit self) { @histories[@quarrel].truncate(1) }
 
 pub fn Model.open(edit self, quarrel: Int) {
   @quarrel = quarrel
-  @hold_wheel()
+  @turn_back()
 }
 
 pub fn Model.reload(edit self) {
   @first = 0
-  @hold_wheel()
+  @turn_back()
 }
 
-// A story that has won a promise is the only one that week.
-fn Model.hold_wheel(edit self) {
-  story = @game().story
-  if not story.promised.is_empty() { @first = story.first }
-}
+pub fn Model.turn_back(edit self) { @first = @told() else @first }

@@ -75,7 +75,11 @@ view Advice() {
     <b>"That’s everyone!"</b> " Let the week pass, and see what they do."
   } else if game.is_settled {
     <b>{names(game.talks.week.promised)}</b>
-    " will soften. Take this version to other doors, or let the week pass."
+    if game.is_on_record {
+      " will soften. Take this version to other doors, or let the week pass."
+    } else {
+      " will soften. Go back to your story for more, or let the week pass."
+    }
   } else {
     <b>"Turn the wheel, then knock."</b>
     " Neighbors soften if they look unprovoked, unless they get all the blame."

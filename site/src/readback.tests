@@ -70,6 +70,8 @@ pub fn expect_comic(tab: BrowserTab, model: Model) {
   for place, panel in panels { expect_caption(captions[place], panel) }
 
   expect (tab.attribute(css(".dial"), "aria-label") else "").ends_with(people[model.first])
+  expect tab.texts(css(".flag"))
+    == [if model.told() == model.first { "ON THE RECORD" } else { "IT ALL BEGAN…" }]
   expect tab.texts(css(".rider .name"))
     == List.filled_by(6, who => "{(who - model.first).floor_mod(6) + 1}. {people[who]}")
 }
@@ -158,6 +160,8 @@ pub fn expect_reply(tab: BrowserTab, model: Model, door: Int) {
     "You said it yourself: {people[culprit]}’s {tools[culprit]} came first."
   } else if model.attackers() == [door] {
     "all my fault"
+  } else if panel.harm > 0 and model.is_turned_away() {
+    "you told {people[model.game().story.promised[0]]} another story"
   } else {
     door_words[door][panel.harm]
   }

@@ -14,15 +14,26 @@ const shelf: List<Text> = [
 ]
 
 type Turns = Int where 0 <= it <= 5
+type Door = Int where 0 <= it <= 5
 type Issue = Int where 0 <= it <= 4
 type Times = Int where 1 <= it <= 3
 type Upset = nothing | undo(Times) | reload | start_over | open(Issue)
 
-// A week's knocks, with something that may get in the way before the week passes, or after.
-data Round { turns: Turns, skipped_doors: [Bool; 6], midweek: Upset?, afterward: Upset }
+// A week's knocks, and one more after a further turn. Something may get in the way before the week
+// passes, or after.
+data Round {
+  turns: Turns,
+  skipped_doors: [Bool; 6],
+  late_turns: Turns,
+  late_door: Door,
+  midweek: Upset?,
+  afterward: Upset,
+}
 
 fn turn(tab: BrowserTab, edit model: Model, notches: Int) {
+  saved = tab.stored(:local, "progress")
   for _ in 0..notches { tab.press("right") }
+  expect tab.stored(:local, "progress") == saved
   model.turn(notches)
   expect_comic(tab, model)
 }
@@ -80,6 +91,8 @@ fn play(tab: BrowserTab, edit model: Model, round: Round) {
     if not round.skipped_doors[door] { knock(tab, edit model, door) }
   }
 
+  turn(tab, edit model, round.late_turns)
+  knock(tab, edit model, round.late_door)
   if round.midweek is some(how) { upset(tab, edit model, how) }
   end_week(tab, edit model)
   upset(tab, edit model, round.afterward)
@@ -105,22 +118,26 @@ test "the page agrees with a plain model, week after week" (
   for round in rounds { play(tab, edit model, round) }
 }
 
-// Does what the hints say, and expects to be done in the week that each of them names.
+// Does what the hints say, and expects to be done in the week that each of them names. The wheel is
+// turned before each is read, by one more notch each time.
 fn follow_hints(tab: BrowserTab, edit model: Model) {
   var forecasts = List<Text>()
   while not model.is_over() {
+    turn(tab, edit model, (forecasts.size + 1) % 6)
     tab.click(role(:button, "Hint"))
     advice = tab.texts(css(".advice"))[0]
     forecasts.push(advice)
 
     var doors = named_in(advice)
-    if model.game().story.promised.is_empty() {
+    if advice.starts_with("Hint: Begin with ") {
       turn(tab, edit model, (doors.remove(0) - model.first).floor_mod(6))
     }
 
     for door in doors { knock(tab, edit model, door) }
     expect not model.game().story.promised.is_empty()
       and doors.all(door => model.game().story.promised.has(door))
+    turn(tab, edit model, forecasts.size % 6)
+    expect tab.texts(css(".advice"))[0].starts_with("Hint: Let the week pass.")
     expect_pictures(tab, model)
     end_week(tab, edit model)
   }

@@ -1,6 +1,6 @@
 import test_tabs { css, open_tab }
 import ./neighbors { Neighbor }
-import ./playing { begins_on, habits, knock, play_week, turn_to }
+import ./playing { begins_on, habits, knock, play_week, press_keys, turn_to }
 
 with test_tabs
 
@@ -40,14 +40,42 @@ test "a neighbor who gets all the blame slams the door" {
   expect habits(tab) == "petty, kind, petty, kind, kind, petty"
 }
 
-test "a version that's been believed can't be changed until the week has passed" {
+test "a knock is answered for the version that's showing" {
   tab = open_tab("/")
+  press_keys(tab, "b right a")
+  expect tab.texts(css(".speech"))
+    == ["Agnes: You said it yourself: Dev’s leaf blower came first. I shan’t change a thing."]
+  press_keys(tab, "left a")
+  expect tab.has_text(css(".speech"), "I shall stick to tulips.")
+  expect habits(tab) == "petty → kind, cruel → petty, petty, petty, petty, cruel"
+}
+
+test "a second version wins no promise until the week has passed" {
+  tab = open_tab("/")
+  press_keys(tab, "a right")
+  saved = tab.stored(:local, "progress")
+  knock(tab, "Cleo")
+  expect tab.texts(css(".speech"))
+    == ["Cleo: Perhaps. But we compare notes, and you told Agnes another story. One a week!"]
+  expect tab.attribute(css(".in-doorway .face[data-who=cleo]"), "data-mood") == "peeved"
+  expect tab.stored(:local, "progress") == saved
+  expect tab.texts(css(".advice"))
+    == ["Agnes will soften. Go back to your story for more, or let the week pass."]
+
+  press_keys(tab, "w c")
+  expect begins_on(tab, "Tuesday")
+    and habits(tab) == "kind, cruel, petty → kind, petty, petty, cruel"
+}
+
+test "a promise stands, though the version that's showing blames its maker alone" {
+  tab = open_tab("/")
+  press_keys(tab, "right b e w right right d f b w left a")
+  turn_to(tab, "Monday")
+  expect tab.texts(css(".blame p")) == ["This version blames Agnes alone."]
   knock(tab, "Agnes")
-  tab.click("Begin a day later")
-  expect begins_on(tab, "Monday") and tab.has_text(css(".blame"), "Neighbors compare notes!")
-  tab.click("Let the week pass")
-  expect begins_on(tab, "Monday")
-  turn_to(tab, "Tuesday")
+  expect tab.has_text(css(".speech"), "You have my word already.")
+  expect tab.attribute(css(".in-doorway .face[data-who=agnes]"), "data-mood") == "sheepish"
+  expect tab.count(css(".house text")) == 0
 }
 
 test "whoever is called on comes to the door, and so does everyone who has promised" {

@@ -11,9 +11,6 @@ const tap_degrees = 6.0
 const double_click_ms = 500.0
 const double_click_pixels = 20.0
 
-// Once the week's version is settled, the wheel only gives this much.
-const slack_degrees = 5.0
-
 // The faces lie between these distances from the middle, which are shares of the picture's width.
 const hub_radius = 0.25
 const rim_radius = 0.46
@@ -30,12 +27,7 @@ pub view Wheel() {
   var grip: Grip? = none
   var last_tap: Spot? = none
   live at_rest = -F64(game.notch) * notch_degrees
-  live pulled_to = @grip?.rotation else @at_rest
-  live rotation = if game.is_settled {
-    @pulled_to.clamp(@at_rest - slack_degrees, @at_rest + slack_degrees)
-  } else {
-    @pulled_to
-  }
+  live rotation = @grip?.rotation else @at_rest
 
   fn take_hold(press: PointerEvent) {
     if press.button != 0 { return }
@@ -63,7 +55,7 @@ pub view Wheel() {
       traveled: held.traveled + turn.abs(),
     }
 
-    game.turn_to(to_notches(-@pulled_to))
+    game.turn_to(to_notches(-@rotation))
   }
 
   fn let_go(release: PointerEvent) {
@@ -96,7 +88,7 @@ pub view Wheel() {
     <g class="rotor" style.rotate="{@rotation}deg">
       <WheelFace version={game.version} rotation={@rotation}/>
     </g>
-    <Marker is_settled={game.is_settled}/>
+    <Marker is_on_record={game.is_on_record}/>
   </svg>
 }
 

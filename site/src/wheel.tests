@@ -25,18 +25,20 @@ fn is_turned_by(tab: BrowserTab, degrees: Int) -> Bool {
   (tab.attribute(css(".rotor"), "style") else "").contains("rotate: {degrees}deg")
 }
 
-test "the wheel brings the first deed to the top, and only gives a little once it's on the record" {
+test "the wheel brings the first deed to the top, and follows a drag once it's on the record too" {
   tab = open_tab("/")
   tab.press("right")
   expect is_turned_by(tab, -60)
 
   tab.press("b")
+  saved = tab.stored(:local, "progress")
   tab.point_at(css(".dial"), 125.0, 72.0)
   tab.pointer_down()
-  tab.point_at(css(".dial"), 0.0, 145.0)
-  expect is_turned_by(tab, -55)
+  tab.point_at(css(".dial"), -125.0, 72.0)
+  expect begins_on(tab, "Saturday")
   tab.pointer_up()
-  expect is_turned_by(tab, -60) and begins_on(tab, "Tuesday")
+  expect is_turned_by(tab, 60) and begins_on(tab, "Saturday")
+  expect tab.stored(:local, "progress") == saved
 }
 
 test "an arrow runs from the doer to the target" {

@@ -99,7 +99,7 @@ fn picking_on(circle: Circle, target: Neighbor) -> List<Neighbor> {
 }
 
 // What stays still while the wheel turns: the flag at the first deed, and the cut just before it.
-pub view Marker(is_settled: Bool) {
+pub view Marker(is_on_record: Bool) {
   cut = "M{point(hub + 4.0, -30.0)}L{point(rim + 16.0, -30.0)}"
 
   <path d={cut} stroke="#fffbee" stroke-width="11"/>
@@ -111,7 +111,7 @@ pub view Marker(is_settled: Bool) {
   </g>
   <path d="M-64-208h128v20h-56l-8 9l-8-9h-56z" fill="#ffd23f"/>
   <text class="flag" y="-193">
-    if is_settled { "ON THE RECORD" } else { "IT ALL BEGAN…" }
+    if is_on_record { "ON THE RECORD" } else { "IT ALL BEGAN…" }
   </text>
   <path
     d="M{point(202.0, -22.0)}A202 202 0 0 1 0-202l-8-4m8 4l-8 5"
