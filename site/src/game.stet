@@ -50,6 +50,7 @@ pub live is_settled = @told is not none
 pub var notch = nearest_notch(0, @told else :agnes)
 pub live version = Telling { circle: @talks.circle(), start: start_at(@notch) }
 pub live is_on_record = @told is some(start) and start == @version.start
+pub live is_turned_away = @is_settled and not @is_on_record
 
 // Under the banner "ON THE RECORD", the comic shows the version that the promises were made on.
 tested claim if @is_on_record { @version == @talks.week.version }

@@ -1,5 +1,5 @@
 // What has to be in sight together, on a phone and on a small laptop.
-import test_tabs { BrowserTab, css, open_blank_tab, wait }
+import test_tabs { BrowserTab, css, open_blank_tab, role, wait }
 import ./playing { open_with, press_keys }
 
 with test_tabs
@@ -44,7 +44,7 @@ test "every button fits a window of 1024 by 700, with a message too" {
   )
   tab.resize(1024, 700)
   tab.visit(each("/", "/?quarrel=aaaaaa"))
-  for keys in ["", "a f", "w", "escape"] {
+  for keys in ["", "a f", "right", "w", "escape"] {
     press_keys(tab, keys)
     wait(1s)
     expect_in_sight(tab, "button", 1024.0, 700.0)
@@ -53,6 +53,39 @@ test "every button fits a window of 1024 by 700, with a message too" {
 
   tab.click("New quarrel")
   expect_in_sight(tab, "button, select", 1024.0, 700.0)
+}
+
+// The homemade quarrel has the longest line of blame, hint and advice.
+test "Back to my story is in sight, and moves no other button as it comes and goes" {
+  set_time_limit(120s)
+  (width, height) = each((1024, 700), (390, 844))
+  (address, keys, wants_hint) =
+    each(("/", "", false), ("/?quarrel=baaaaa", "", true), ("/?quarrel=Baaaaa", "c d e f", false))
+  tab = open_blank_tab()
+  tab.resize(width, height)
+  tab.visit(address)
+  tab.click("Knock on Agnes’s door")
+  press_keys(tab, keys)
+  if wants_hint { tab.click("Hint") }
+  others = css("button:not(.back)")
+  wait(1s)
+  before = tab.bounding_boxes(others)
+  for _ in 0..5 {
+    tab.click(role(:button, "Begin a day later"))
+    tab.press("b")
+    wait(1s)
+    expect_in_sight(tab, ".back, .actions button", F64(width), F64(height))
+    expect tab.bounding_boxes(others) == before
+    back = tab.bounding_box("Back to my story")
+    expect not tab.bounding_boxes(css(".rider, .blame")).any(part => part.overlaps(back))
+  }
+
+  tab.hover("Begin a day earlier")
+  wait(1s)
+  expect not tab.bounding_box(role(:tooltip)).overlaps(tab.bounding_box("Back to my story"))
+  tab.click("Back to my story")
+  wait(1s)
+  expect tab.bounding_boxes(others) == before
 }
 
 test "the editor fits a phone, a tablet and a laptop" {

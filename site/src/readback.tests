@@ -40,6 +40,13 @@ pub fn expect_page(tab: BrowserTab, model: Model) {
   expect named_in(blame) == model.attackers()
   expect blame.ends_with(" alone.") == (model.attackers().size == 1)
 
+  expect tab.is_visible("Back to my story") == model.is_turned_away()
+  if model.told() is some(told) {
+    expect tab.attribute(css(".told"), "data-who") == people[told].lower_ascii()
+  } else {
+    expect tab.count(css(".told")) == 0
+  }
+
   game = model.game()
   expect tab.texts(css(".habit")) == List.filled_by(6, who => {
     harm = game.harms[who]

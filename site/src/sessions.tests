@@ -17,7 +17,7 @@ type Turns = Int where 0 <= it <= 5
 type Door = Int where 0 <= it <= 5
 type Issue = Int where 0 <= it <= 4
 type Times = Int where 1 <= it <= 3
-type Upset = nothing | undo(Times) | reload | start_over | open(Issue)
+type Upset = nothing | undo(Times) | reload | start_over | open(Issue) | turn_back
 
 // A week's knocks, and one more after a further turn. Something may get in the way before the week
 // passes, or after.
@@ -78,6 +78,11 @@ fn upset(tab: BrowserTab, edit model: Model, how: Upset) {
       if issue == model.quarrel or issue == model.pars.size { return }
       tab.click(css("[role=tab]", text: shelf[issue]))
       model.open(issue)
+    }
+    :turn_back => {
+      if not model.is_turned_away() { return }
+      tab.click("Back to my story")
+      model.turn_back()
     }
   }
 

@@ -1,5 +1,5 @@
 // The wheel turns all week, and some steps bring it back to the version that was told.
-import test_tabs { BrowserTab, css, open_tab }
+import test_tabs { BrowserTab, css, open_tab, wait }
 import ./playing { begins_on, habits, press_keys }
 
 with test_tabs
@@ -14,8 +14,53 @@ test "after a promise, the wheel retells this week's deeds, and the promise stay
   expect tab.texts(css(".stamp"))[5] == "Revenge"
   expect tab.texts(css(".caption"))[5].ends_with("Agnes watered Cleo’s slippers.")
   expect habits(tab) == "petty → kind, cruel, petty, petty, petty, cruel"
+  expect tab.attribute(css(".told"), "data-who") == "agnes" and tab.is_visible("Back to my story")
+  expect tab.attribute(css(".dial"), "aria-label")
+    == "The circle of six deeds, with Agnes marked as the beginning that you told, cut so that it begins with Boris"
   tab.press("left")
   expect begins_on(tab, "Monday") and banner(tab) == "ON THE RECORD"
+  expect not tab.is_visible("Back to my story")
+}
+
+test "a tap on a face saves nothing, and Back to my story finds the same promises" {
+  tab = open_tab("/")
+  press_keys(tab, "a b e")
+  saved = tab.stored(:local, "progress")
+  tab.point_at(css(".dial"), 0.0, 145.0)
+  tab.pointer_down()
+  tab.pointer_up()
+  expect begins_on(tab, "Thursday") and tab.stored(:local, "progress") == saved
+  expect tab.texts(css(".blame p")) == ["This version blames Dev, Edie and Fitz."]
+
+  tab.click("Back to my story")
+  expect begins_on(tab, "Monday") and tab.stored(:local, "progress") == saved
+  expect habits(tab) == "petty → kind, cruel → petty, petty, petty, petty → kind, cruel"
+}
+
+test "Back to my story puts a reply away, and the keys go on working once it's gone" {
+  tab = open_tab("/")
+  press_keys(tab, "left f left left c")
+  if each(false, true) {
+    tab.double_click("Back to my story")
+  } else {
+    tab.press_in("Back to my story", "enter")
+  }
+
+  expect begins_on(tab, "Saturday") and tab.count(css(".speech")) == 0
+  tab.press("b")
+  expect habits(tab) == "petty, cruel → petty, petty, petty, petty, cruel → petty"
+}
+
+test "the mark is beside whoever the story began with, wherever they've been turned to" {
+  tab = open_tab("/")
+  press_keys(tab, "right right c")
+  for _ in 0..6 {
+    tab.press("right")
+    wait(1s)
+    mark = tab.bounding_box(css(".told text"))
+    faces = tab.bounding_boxes(css(".rider .name"))
+    expect faces.min_by(face => (face.x - mark.x).hypot(face.y - mark.y)) == faces[2]
+  }
 }
 
 test "the week passes wherever the wheel points, and the last page has the version that was told" {

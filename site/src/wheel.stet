@@ -1,7 +1,8 @@
 // The wheel that chooses where the account begins.
 import ./dial { angle_of, notch_degrees, to_notches, turn_between }
 import ./game
-import ./wheel_face { Marker, WheelFace }
+import ./neighbors { Neighbor }
+import ./wheel_face { Marker, ToldMark, WheelFace }
 
 // A press that turns the wheel by fewer degrees than this is a tap.
 const tap_degrees = 6.0
@@ -73,23 +74,39 @@ pub view Wheel() {
     }
   }
 
-  <svg
-    class="inked dial"
-    class.held={@grip is not none}
-    viewBox="-210 -210 420 420"
-    role="img"
-    aria-label="The circle of six deeds, cut so that it begins with {game.version.start.title}"
-    on.pointerdown={take_hold(event)}
-    on.pointermove={drag(event)}
-    on.pointerup={let_go(event)}
-    on.pointercancel={if @grip?.pointer == event.id { @grip = none }}
-  >
-    <circle class="shadow" cx="4" cy="5" r="190"/>
-    <g class="rotor" style.rotate="{@rotation}deg">
-      <WheelFace version={game.version} rotation={@rotation}/>
-    </g>
-    <Marker is_on_record={game.is_on_record}/>
-  </svg>
+  <div class="turntable">
+    <svg
+      class="inked dial"
+      class.held={@grip is not none}
+      viewBox="-210 -210 420 420"
+      role="img"
+      aria-label={description(game.version.start, game.told)}
+      on.pointerdown={take_hold(event)}
+      on.pointermove={drag(event)}
+      on.pointerup={let_go(event)}
+      on.pointercancel={if @grip?.pointer == event.id { @grip = none }}
+    >
+      <circle class="shadow" cx="4" cy="5" r="190"/>
+      <g class="rotor" style.rotate="{@rotation}deg">
+        if game.told is some(told) { <ToldMark who={told} place={game.version.place(told)}/> }
+        <WheelFace version={game.version} rotation={@rotation}/>
+      </g>
+      <Marker is_on_record={game.is_on_record}/>
+    </svg>
+    if game.is_turned_away {
+      <button class="small back" on.click={game.turn_back()}>"Back to my story"</button>
+    }
+  </div>
+}
+
+fn description(start: Neighbor, told: Neighbor?) -> Text {
+  mark = if told is some(who) {
+    " with {who.title} marked as the beginning that you told,"
+  } else {
+    ""
+  }
+
+  "The circle of six deeds,{mark} cut so that it begins with {start.title}"
 }
 
 fn spot_of(pointer: PointerEvent) -> Spot {

@@ -2,7 +2,7 @@
 .rider { transition: rotate var(--turn-time) ease-out; }
 
 text { fill: var(--ink); stroke: none; font-size: 14px; font-weight: 700; text-anchor: middle; }
-.flag { font-size: 13px; font-style: italic; }
+.flag, .told text { font-size: 13px; font-style: italic; }
 
 .arrow { --thickness: 3.5px; fill: none; stroke: var(--tint); transition: stroke 0.35s; }
 .arrow[data-conduct="cruel"] { --thickness: 9px; }

@@ -20,6 +20,16 @@ pub view WheelFace(version: Telling, rotation: F64) {
   }
 }
 
+// A tab that sticks out from behind the rim, at the beginning of the version that was told. At the
+// top, the banner takes its place.
+pub view ToldMark(who: Neighbor, place: Int) {
+  <g class="told" data-who={who.name} transform="rotate({seat_angle(who)}) translate(0 -198)">
+    <rect x="-43" y="-10" width="86" height="30" rx="5" fill="#ffd23f"/>
+    // In the lower half it would otherwise be upside down.
+    <text y="4" transform="rotate({if 2 <= place <= 4 { 180 } else { 0 }})">"MY STORY"</text>
+  </g>
+}
+
 // A whole wheel with no beginning, on which each neighbor and their arrow share a color.
 pub view TangleWheel(tangle: Circle) {
   live habits = Neighbor.all.map(who => {
