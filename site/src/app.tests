@@ -27,6 +27,13 @@ test "the keys do nothing while the help is open" {
   expect tab.is_disabled("Undo") and tab.count(css(".help")) == 0
 }
 
+test "the help says that the wheel turns all week, and how to get back" {
+  tab = open_tab("/")
+  tab.click("How to play")
+  expect tab.has_text(css(".help"), "The wheel turns all week")
+  expect tab.has_text(css(".help"), "“Back to my story”")
+}
+
 test "the page fits a phone, a tablet and a laptop" {
   tab = open_tab("/")
   tab.press("b")

@@ -30,8 +30,12 @@ pub view Help(on.close) {
           " Someone who’s shown attacking promises to soften by a step, from cruel to petty or from petty to kind. But nobody accepts a version that blames them alone."
         </li>
         <li>
+          <b>"Keep turning."</b>
+          " The wheel turns all week, but neighbors compare notes: after the first promise, only that version wins more. The wheel marks where it begins, and “Back to my story” takes you there."
+        </li>
+        <li>
           <b>"Let the week pass,"</b>
-          " and the promises are kept. Neighbors compare notes, so you get one version a week."
+          " wherever the wheel points, and the promises are kept."
         </li>
         <li>
           <b>"Leave nobody behind."</b>
