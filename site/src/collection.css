@@ -24,6 +24,12 @@ li { margin: 0; padding: 4px; }
 .facts { display: grid; gap: 2px; line-height: 1.15; }
 .result { display: flex; align-items: center; gap: 4px; font-size: 0.8rem; white-space: normal; }
 
+/* Beside the editor, it runs to the foot of the window before it scrolls. */
+@media (width >= 1020px) {
+  ul { --rest: 184px; max-height: max(22rem, 100svh - var(--rest)); }
+  :global(main:has(.message)) ul { --rest: 232px; }
+}
+
 @media (width < 1020px) {
   .collection { grid-column: 1 / -1; margin-top: 8px; }
 }

@@ -39,6 +39,11 @@ select { width: 100%; min-width: 0; border: 2px solid var(--ink); color: var(--i
 
 footer { display: grid; grid-template-columns: 2fr 1fr; gap: 10px; margin-top: 6px; }
 
+/* A long list doesn't push the controls down. */
+@media (width >= 1020px) {
+  .editor { align-items: start; }
+}
+
 @media (width < 1020px) {
   .editor { grid-template-columns: minmax(0, 6fr) minmax(22rem, 7fr); }
 }

@@ -97,3 +97,32 @@ test "the editor fits a phone, a tablet and a laptop" {
     expect not tab.overflows_horizontally(css(".editor"))
   }
 }
+
+fn play_in_each(tab: BrowserTab, tangles: Str) {
+  for letters in tangles.words() {
+    tab.visit("/?quarrel={letters}")
+    tab.press("f")
+  }
+}
+
+test "the editor's list uses the window's height, and then scrolls by itself" {
+  set_time_limit(120s)
+  tab = open_blank_tab()
+  tab.resize(1366, 768)
+  play_in_each(tab, "baaaaa Baaaaa bAaaaa BAaaaa baAaaa")
+  tab.click("New quarrel")
+  expect tab.texts(css(".entry small")) == ["baAaaa", "BAaaaa", "bAaaaa", "Baaaaa", "baaaaa"]
+  list = tab.bounding_box(css(".collection ul"))
+  expect_in_sight(tab, ".entry", 1366.0, list.y + list.height)
+  expect_in_sight(tab, "main", 1366.0, 768.0)
+  play = tab.bounding_box("Play")
+
+  play_in_each(tab, "baaAaa baaaAa baaaaA")
+  for address in ["/", "/?quarrel=aaaaaa"] {
+    tab.visit(address)
+    tab.click("New quarrel")
+    expect_in_sight(tab, "main", 1366.0, 768.0)
+    expect tab.bounding_box(css("main")).height > 750.0
+    if address == "/" { expect tab.bounding_box("Play") == play }
+  }
+}
