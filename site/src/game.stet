@@ -87,15 +87,24 @@ pub fn close_editor() {
   @is_editing = false
 }
 
+// A game or a medal only changes by way of the save, and no way of turning writes to that.
 pub fn turn_to(wanted: Int) {
+  claim never uses Storage except [Storage.get]
+
   if wanted == @notch { return }
   @visit = none
   @notch = wanted
 }
 
-pub fn turn_by(notches: Int) { turn_to(@notch + notches) }
+pub fn turn_by(notches: Int) {
+  claim never uses Storage except [Storage.get]
+
+  turn_to(@notch + notches)
+}
 
 pub fn turn_back() {
+  claim never uses Storage except [Storage.get]
+
   if @told is some(start) { turn_to(nearest_notch(@notch, start)) }
 }
 

@@ -16,7 +16,7 @@ pub type Planner { known: Map<Circle, Int> }
   claim every circle, weeks in @known { is_fewest(circle, weeks) }
 
 // Stands for a circle that can't be turned kind. No game lasts more than twelve weeks.
-const hopeless = 99
+pub const hopeless = 99
 
 pub fn Planner.new() -> Planner { Planner { known: Map() } }
 
