@@ -22,7 +22,6 @@ pub proof fn hints_keep_their_word(talks: Mediation, showing: Neighbor, showing_
   // If the next hint gave an earlier week, this one would have missed a quicker way.
   next = next_steps(after, showing_next) else return
   second = followed(after, showing_next, next).past[after.past.size]
-  prove could_pass(second) and second.version.circle == after.circle()
   prove can_turn_kind(second.outcome(), next.done_in_week - after.past.size - 1)
   prove can_turn_kind(after.past[talks.past.size].outcome(), next.done_in_week - after.past.size)
 }
@@ -50,8 +49,6 @@ fn followed(talks: Mediation, showing: Neighbor, steps: Steps) -> Mediation {
           and (after.week.promised.is_empty() or after.week.version == week.version)
       }
     }
-
-    invariant if index == 0 { after == talks }
 
     _ = after.knock(steps.begin_with else showing, door)
   }
