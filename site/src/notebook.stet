@@ -3,7 +3,7 @@ import icons { Icon }
 import ./captions { names }
 import ./epilogue { Moral, headline }
 import ./game
-import ./hint { hint }
+import ./hint { hint, next_steps }
 import ./icon_button { IconButton }
 import ./shelf { medal_title }
 import ./starting_over { start_over }
@@ -62,7 +62,7 @@ view Advice() {
   if game.ending is some(ending) {
     <Moral ending={ending}/>
   } else if game.wants_hint {
-    <b>"Hint: "</b> {hint(game.talks, game.version.start)}
+    <Hint/>
   } else if game.talks.week.outcome().ending() is some(:broken(holdouts)) {
     if holdouts.size == 1 {
       <b>"That leaves only {names(holdouts)}."</b>
@@ -84,4 +84,10 @@ view Advice() {
     <b>"Turn the wheel, then knock."</b>
     " Neighbors soften if they look unprovoked, unless they get all the blame."
   }
+}
+
+view Hint() {
+  live steps = next_steps(game.talks)
+
+  <b>"Hint: "</b> {hint(game.talks, @steps, game.version.start)}
 }

@@ -2,26 +2,26 @@
 part of hint
 
 // Once a hint has been followed, either the circle is kind in the week that it gave, or that week
-// is still to come and the next hint gives it too. The wheel may be turned in between.
-pub proof fn hints_keep_their_word(talks: Mediation, showing: Neighbor, showing_next: Neighbor) {
-  claim if next_steps(talks, showing) is some(steps) {
+// is still to come and the next hint gives it too.
+pub proof fn hints_keep_their_word(talks: Mediation, showing: Neighbor) {
+  claim if next_steps(talks) is some(steps) {
     after = followed(talks, showing, steps)
     if after.past.size == steps.done_in_week {
       after.circle().ending() is some(:kind)
     } else {
       talks.past.size < after.past.size < steps.done_in_week
-        and next_steps(after, showing_next)?.done_in_week == steps.done_in_week
+        and next_steps(after)?.done_in_week == steps.done_in_week
     }
   }
 
-  steps = next_steps(talks, showing) else return
+  steps = next_steps(talks) else return
   after = followed(talks, showing, steps)
   if after.past.size == steps.done_in_week { return }
-  prove next_steps(after, showing_next) is some(later) and later.done_in_week <= steps.done_in_week
+  prove next_steps(after) is some(later) and later.done_in_week <= steps.done_in_week
 
   // If the next hint gave an earlier week, this one would have missed a quicker way.
-  next = next_steps(after, showing_next) else return
-  second = followed(after, showing_next, next).past[after.past.size]
+  next = next_steps(after) else return
+  second = followed(after, showing, next).past[after.past.size]
   prove can_turn_kind(second.outcome(), next.done_in_week - after.past.size - 1)
   prove can_turn_kind(after.past[talks.past.size].outcome(), next.done_in_week - after.past.size)
 }
@@ -50,7 +50,7 @@ fn followed(talks: Mediation, showing: Neighbor, steps: Steps) -> Mediation {
       }
     }
 
-    _ = after.knock(steps.begin_with else showing, door)
+    _ = after.knock(begin_with(talks, steps, showing) else showing, door)
   }
 
   prove every week: Week {
@@ -68,7 +68,8 @@ fn followed(talks: Mediation, showing: Neighbor, steps: Steps) -> Mediation {
 // Whether `week` is a way to finish, with just the steps' doors and the version that they'd hear.
 spec fn leads_to(talks: Mediation, showing: Neighbor, steps: Steps, week: Week) -> Bool {
   finishes(week, talks.week)
-    and (steps.doors.is_empty() or week.version.start == (steps.begin_with else showing))
+    and (steps.doors.is_empty()
+      or week.version.start == (begin_with(talks, steps, showing) else showing))
     and adds(talks.week, steps.doors, week)
 }
 
