@@ -56,7 +56,7 @@ The spec leaves these open, and this is what the page decides:
 For the wheel, once the week has a promise:
 
 - **Does it still turn?** Just as before one. The comic, its colors and the line of blame follow, with this week's deeds. Turning isn't a move, and isn't saved.
-- **How is the version that was told shown?** The wheel marks its beginning. The banner says "ON THE RECORD" there, and "IT ALL BEGAN…" anywhere else, where "Back to my story" turns it back.
+- **How is the version that was told shown?** The banner says "ON THE RECORD" at its beginning, and "IT ALL BEGAN…" anywhere else. There a tab on the rim, "MY STORY", marks that beginning, and the button "Back to my story" turns the wheel back to it.
 - **What's said at a door while it's turned away?** A neighbor answers the version that's showing, and may feel justified or reject it. One who would have promised says instead that you told somebody another story, and promises nothing, since a week has one version. One who has promised stands by that, whatever is showing.
 - **And in the notebook?** The promises stay. Its advice sends you back to your story for more, and a hint that has doors to call on names the beginning again.
 - **When does it turn back by itself?** On a reload, on opening a quarrel, on an Undo that takes back a week, and when another tab saves. Any other Undo, passing the week, starting over and canceling the editor leave it where it is.
@@ -80,12 +80,13 @@ These hold for every circle and every beginning, in calls that return.
 - **The telling.** Its six scenes are the current deeds, once each and in order, from the chosen beginning.
 - **How a deed reads.** If its doer was harmed in an earlier scene, it's patience when it's milder than the worst such harm, and revenge when it isn't. Its scene names that harm, or the earliest on a tie. Otherwise it's an attack, or a kindness if it's kind. In the four quarrels, each neighbor is the target of just one other, so nobody is harmed twice.
 - **The blame.** A version blames exactly those whom it shows attacking, and always somebody until the circle is kind. The one who started it is among them, and nobody does harm earlier.
-- **The doors.** A neighbor agrees to soften exactly when they look unprovoked and somebody else does too. If they alone look unprovoked, they reject the version. The rest are already kind, or else were provoked and feel justified. Wording a reply never panics.
+- **The doors.** A neighbor is willing to soften exactly when they look unprovoked and somebody else does too. If they alone look unprovoked, they reject the version. The rest are already kind, or else were provoked and feel justified. Their answer is a promise exactly when the knock wins one, which a second version never does. Anyone who has promised stands by it. Wording a reply never panics, but the words are only tested.
 - **A week.** All of its promises come from one version, and a second knock wins nothing more. When it passes, those who promised soften by exactly one step, and no other deed changes.
 - **The past.** A week passes only if it won a promise, and is then recorded just as it was. Each week begins with the circle that the last one left.
 - **The endings.** One is declared exactly when no version would soften anybody, which in the four quarrels is when at most one neighbor does harm. A broken circle names all who still do, and every version blames just one of them. If only one is left, no version shows revenge. If it's the kind ending, every version shows six kindnesses.
 - **You're never stuck.** A week that begins in a circle that hasn't ended can always lead to a kind one.
 - **The hints' search.** The week that it suggests can be played, and leads to a kind circle in the number of weeks that it gives. No way is quicker, even one that begins with a kindness. It always ends, and gives up only if there's no way.
+- **Following a hint.** Wherever the wheel points, turning it if the hint says to, knocking at its doors and letting the week pass either turns the circle kind in the week that it gave, or leads to a hint that gives the same week. Putting those steps into words is only tested.
 
 These hold for every quarrel, homemade or not, whatever moves and results have been saved.
 
@@ -100,6 +101,7 @@ These hold for every quarrel, homemade or not, whatever moves and results have b
 These are about the page.
 
 - **Asking first.** No handler starts a quarrel over unless a question was answered with a yes, or the page has just found the circle on its screen kind. That finding, the question's words, and that the same quarrel is the one that's wiped, are only tested.
+- **Turning.** The three functions that turn the wheel never write to the save, which holds every game and medal. That a drag, a tap, an arrow or a button calls nothing else is only tested.
 - **Sound saves.** If a save can be read whole, its reader returns just that, and salvages nothing. Reading a damaged save is only tested.
 
 ### Where the proofs stop
@@ -109,12 +111,13 @@ These are about the page.
 
 ## What's only tested
 
-- All that's drawn and written, and that the wheel, the doors and the keys give the rules the right beginning and door. Generated sessions in the four quarrels and a generated homemade one, with Undo, reloads, starting over and changes of quarrel, are compared with a plain model. That covers whom the captions, the blame, the replies, the advice and the last page name, and the stamps, habits, week, challenge, score and medals. Fourteen whole games also compare the faces in the pictures.
-- That the comic shows the version on which the week's promises were made, and that the last page is only open on an ending. Each is a `tested claim`, which is checked after each event in the page tests.
+- All that's drawn and written, and that the wheel, the doors and the keys give the rules the right beginning and door. Generated sessions in the four quarrels and a generated homemade one, with turns and knocks after a promise, Undo, reloads, starting over and changes of quarrel, are compared with a plain model. That covers whom the captions, the blame, the replies, the advice and the last page name, and the stamps, banner, mark, habits, week, challenge, score and medals. Fourteen whole games also compare the faces in the pictures.
+- When the wheel turns back by itself, and when it stays.
+- That under "ON THE RECORD" the comic shows the version on which the week's promises were made, and that the last page is only open on an ending. Each is a `tested claim`, which is checked after each event in the page tests.
 - The editor: what it shows, that its keys and Cancel change nothing, and which quarrels it lists, in what order.
 - Copying a link, following it once, and the message for one that's refused.
-- That messages cover nothing, that a week fits a 390 by 844 phone, and that every button fits 1024 by 700.
-- The hints' words, by following them to the end of each quarrel.
+- That messages cover nothing, that a week fits a 390 by 844 phone, that every button fits 1024 by 700, that "Back to my story" moves no other, and that the editor's list uses the window's height.
+- The hints' words, by following them to the end of each quarrel, with the wheel turned before each is read.
 - Saving and loading, a browser that can't save, and two tabs at once, including that a press changes only the game that's on the screen.
 - That a damaged save reads as a sound one with the rest would, for generated damage to any of its parts, and that no next steps lose more. Also when its message comes and goes.
 - That a held letter acts once, which taps and fingers the wheel ignores, that a double click knocks once, and who gets the arrows.
@@ -135,9 +138,9 @@ It's in site/src, where tests and styles sit beside the file that they're for.
 | Views | app, shelf, wheel, blame, comic, street, notebook, epilogue, editor, collection, help, notices, icon_button |
 | Drawings | faces, picture, props, house, wheel_face, dial |
 | Generated sessions (.tests) | sessions, model, readback |
-| Other tests with no code beside them | saving, layout, and the shared steps in playing |
+| Other tests with no code beside them | saving, turning, layout, and the shared steps in playing |
 
-The search's lemmas are in site/src/proofs. The longest proofs are saved in proofs/found, and after a change to a quarrel or a rule, `stet prove --thorough` finds them again.
+The lemmas for the search and the hints are in site/src/proofs. The longest proofs are saved in proofs/found, and after a change to a quarrel or a rule, `stet prove --thorough` finds them again.
 
 The page uses Stet's look, icons, dialogs, tabs, tooltips and shortcuts. It leaves out extra/undo, because a saved game is already a list of moves, and dropping the last one works after a reload too. Messages aren't toasts, which float over the page's words. The editor's list isn't an extra/data_table, since it's a column of picture buttons in one fixed order. Replies aren't toasts, because each belongs over the door that it came from, and should stay until it's been read.
 
