@@ -75,38 +75,42 @@ For homemade quarrels and links:
 
 ## What's proved
 
-These hold for every circle and every beginning, in calls that return.
+A proof says that an answer is right. It doesn't rule out a panic or a hang, except where that's stated.
+
+These hold for every circle and every beginning.
 
 - **The telling.** Its six scenes are the current deeds, once each and in order, from the chosen beginning.
 - **How a deed reads.** If its doer was harmed in an earlier scene, it's patience when it's milder than the worst such harm, and revenge when it isn't. Its scene names that harm, or the earliest on a tie. Otherwise it's an attack, or a kindness if it's kind. In the four quarrels, each neighbor is the target of just one other, so nobody is harmed twice.
 - **The blame.** A version blames exactly those whom it shows attacking, and always somebody until the circle is kind. The one who started it is among them, and nobody does harm earlier.
-- **The doors.** A neighbor is willing to soften exactly when they look unprovoked and somebody else does too. If they alone look unprovoked, they reject the version. The rest are already kind, or else were provoked and feel justified. Their answer is a promise exactly when the knock wins one, which a second version never does. Anyone who has promised stands by it. Wording a reply never panics, but the words are only tested.
-- **A week.** All of its promises come from one version, and a second knock wins nothing more. When it passes, those who promised soften by exactly one step, and no other deed changes.
+- **The doors.** A neighbor is willing to soften exactly when they look unprovoked and somebody else does too. If they alone look unprovoked, they reject the version. The rest are already kind, or else were provoked and feel justified.
+- **Promises.** A willing neighbor promises, unless another version has already won a promise that week. They then stand by it all week, even against a version that blames them alone. Every promise that's spoken is recorded, and no other. Wording a reply never panics, but the words are only tested.
+- **A week.** All of its promises come from one version, and nobody promises twice. When it passes, those who promised soften by exactly one step, and no other deed changes.
 - **The past.** A week passes only if it won a promise, and is then recorded just as it was. Each week begins with the circle that the last one left.
 - **The endings.** One is declared exactly when no version would soften anybody, which in the four quarrels is when at most one neighbor does harm. A broken circle names all who still do, and every version blames just one of them. If only one is left, no version shows revenge. If it's the kind ending, every version shows six kindnesses.
-- **You're never stuck.** A week that begins in a circle that hasn't ended can always lead to a kind one.
+- **There's always a way.** At the start of a week, a circle that hasn't ended can still be turned kind. A promise may close that way, until it's undone.
 - **The hints' search.** The week that it suggests can be played, and leads to a kind circle in the number of weeks that it gives. No way is quicker, even one that begins with a kindness. It always ends, and gives up only if there's no way.
-- **Following a hint.** Wherever the wheel points, turning it if the hint says to, knocking at its doors and letting the week pass either turns the circle kind in the week that it gave, or leads to a hint that gives the same week. Putting those steps into words is only tested.
+- **Following a hint.** Do what a hint says, from wherever the wheel points, and let the week pass. Either the circle turns kind in the week that the hint gave, or the next hint gives that same week. The hint's words are only tested, and so is the hint that says to undo a knock.
 
 These hold for every quarrel, homemade or not, whatever moves and results have been saved.
 
-- **What opens.** All six begin by harming somebody else, and some version wins a promise. Every such tangle is accepted, and gives a quarrel with just that tangle. No homemade one equals one of the four.
+- **What opens.** All six begin by harming somebody else, and some version wins a promise. A tangle that's accepted opens just as it was made, and no homemade one equals one of the four. That every playable tangle is accepted is only tested.
 - **Spelling.** A tangle's six letters read back as that tangle, and no other text does. Which letter stands for whom, and getting them into and out of an address, are only tested.
-- **Surprises.** One has the par that was asked for, and differs from the tangle that it was told to avoid. It's drawn again until it does, and that this is quick was only measured.
-- **Par.** Some game turns a quarrel kind in exactly its par, and none in fewer weeks. For the four, that proof doesn't use the search.
+- **Surprises.** One has the par that was asked for, and differs from the tangle that it's to replace. That's checked on every draw, and it's drawn again until it passes. That this ends quickly was only measured.
+- **Par.** Some game turns a quarrel kind in exactly its par, and none in fewer weeks. For the four, that proof doesn't rely on the hints' search.
 - **Saved moves.** A game is always one that the rules allow from its quarrel's opening, and each promise in it comes from a saved knock at that door with that version. A new move does what the rules say, and is saved only if it changed the game.
 - **Undo and starting over.** Undo goes back by exactly one move, and starting over goes back to the opening. Neither changes a medal or another quarrel, and a move doesn't change another quarrel. Opening one changes no game or medal.
 - **Medals.** The move that turns a circle kind records its weeks, unless the medal is already better, and no other move changes a medal. None shows fewer weeks than par, or more than 11. A saved result that's possible is believed.
 
 These are about the page.
 
-- **Asking first.** No handler starts a quarrel over unless a question was answered with a yes, or the page has just found the circle on its screen kind. That finding, the question's words, and that the same quarrel is the one that's wiped, are only tested.
-- **Turning.** The three functions that turn the wheel never write to the save, which holds every game and medal. That a drag, a tap, an arrow or a button calls nothing else is only tested.
-- **Sound saves.** If a save can be read whole, its reader returns just that, and salvages nothing. Reading a damaged save is only tested.
+- **Asking first.** A quarrel is started over only after a yes to a question, or after the page has judged that it's won. That it judges rightly, asks the right question and clears the right quarrel is only tested.
+- **Turning.** The code that turns the wheel never writes to the save, which holds every game and medal. That a drag, a tap, an arrow or a button runs nothing else is only tested.
+- **Sound saves.** A save that can be read whole is used as it was read. Reading a damaged one is only tested.
 
 ### Where the proofs stop
 
-- They end at the values that the rules give the page. They say nothing of what a view draws, or how progress is written to the browser and read back. Apart from starting over, they don't say which handler calls which rule.
+- They end at the values that the rules give the page. They say nothing of what's drawn, or, apart from starting over, of which control calls which rule.
+- They don't say that progress reaches the browser's storage, or comes back as it was written. So a move or a medal can still be lost, as "The limits of saving" says.
 - They're about the Stet source, and not the JavaScript that it's built into, which has one known fault (see the end of this page). The page tests run that JavaScript.
 
 ## What's only tested
@@ -123,7 +127,7 @@ These are about the page.
 - That a held letter acts once, which taps and fingers the wheel ignores, that a double click knocks once, and who gets the arrows.
 - That a medal can be read without a mouse, that W and U work just when their buttons do, that a tap turns the wheel only on a face, and that dialogs open at their headings.
 
-A tangle is checked as it comes from the editor, a link or a save. No other rule of the game rests on a check at run time. Some sums and indexes keep the compiler's guards, and the wheel panics on an angle that isn't finite.
+Some things are checked as the page runs: a tangle as it comes from the editor, a link or a save, each saved move and medal, and each surprise. No other rule of the game rests on such a check. Some sums and indexes keep the compiler's guards, and the wheel panics on an angle that isn't finite.
 
 ## The code
 
