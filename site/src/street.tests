@@ -67,15 +67,37 @@ test "a second version wins no promise until the week has passed" {
     and habits(tab) == "kind, cruel, petty → kind, petty, petty, cruel"
 }
 
-test "a promise stands, though the version that's showing blames its maker alone" {
+const cleos_rejection = "Cleo: So it’s all my fault, and nobody else’s? I won’t swallow that."
+
+test "a neighbor who has promised rejects all the blame, and the promise stands" {
   tab = open_tab("/")
-  press_keys(tab, "right b e w right right d f b w left a")
-  turn_to(tab, "Monday")
-  expect tab.texts(css(".blame p")) == ["This version blames Agnes alone."]
-  knock(tab, "Agnes")
-  expect tab.has_text(css(".speech"), "You have my word already.")
-  expect tab.attribute(css(".in-doorway .face[data-who=agnes]"), "data-mood") == "sheepish"
-  expect tab.count(css(".house text")) == 0
+  press_keys(tab, "a b e right right right w d f b w c right right right")
+  expect tab.texts(css(".blame p")) == ["This version blames Cleo alone."]
+  expect tab.attribute(css(".in-doorway .face[data-who=cleo]"), "data-mood") == "sheepish"
+  (saved, advice) = (tab.stored(:local, "progress"), tab.texts(css(".advice")))
+
+  tab.press("c")
+  expect tab.texts(css(".speech")) == ["{cleos_rejection} My promise stands."]
+  expect tab.attribute(css(".in-doorway .face[data-who=cleo]"), "data-mood") == "furious"
+  expect tab.count(css(".house text")) == 0 and tab.texts(css("#habit-cleo")) == ["petty → kind"]
+  expect tab.stored(:local, "progress") == saved and tab.texts(css(".advice")) == advice
+
+  press_keys(tab, "left left left c")
+  expect tab.texts(css(".speech")) == ["Cleo: You have my word already. Give me until next week."]
+  press_keys(tab, "f w")
+  expect tab.has_text(css(".score"), "It took you 3 weeks.")
+  expect tab.count(css(".medal.perfect")) == 1
+}
+
+test "a neighbor who hasn't promised only rejects, and one who has needs no excuse" {
+  tab = open_tab("/")
+  press_keys(tab, "a b e right right right w d f b w right right right c")
+  expect tab.texts(css(".speech")) == [cleos_rejection]
+
+  other = open_tab("/", browser: "other")
+  press_keys(other, "a right a")
+  expect other.texts(css(".speech"))
+    == ["Agnes: You have my word already. Give me until next week."]
 }
 
 test "whoever is called on comes to the door, and so does everyone who has promised" {
