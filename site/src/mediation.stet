@@ -2,7 +2,7 @@
 import ./circle { Circle }
 import ./neighbors { Neighbor }
 import ./telling { Telling }
-import ./verdict { hear, looks_unprovoked }
+import ./verdict { blamed, hear, looks_unprovoked }
 
 pub data Week { version: Telling, promised: List<Neighbor> = [] }
 
@@ -66,8 +66,11 @@ pub fn Mediation.settled_start(self) -> Neighbor? {
 pub fn Mediation.answer(self, start: Neighbor, door: Neighbor) -> Answer {
   spec verdict = hear(Telling { circle: @circle(), start }, door)
 
-  // Nobody goes back on their word, whatever version they hear next.
-  claim (result == :has_promised) == @week.promised.has(door)
+  // A neighbor rejects just the versions that blame them alone, whether or not they've promised.
+  claim (result == :rejects) == (blamed(Telling { circle: @circle(), start }) == [door])
+
+  // To every other version, someone who has promised says so.
+  claim (result == :has_promised) == (@week.promised.has(door) and verdict != :rejects)
 
   // Anyone else answers the version that's at their door, though a second one wins no promise.
   claim if not @week.promised.has(door) {
@@ -102,6 +105,10 @@ pub fn Mediation.knock(edit self, start: Neighbor, door: Neighbor) -> Bool {
 
   // Every promise that's spoken is recorded, and no other.
   claim result == (old @answer(start, door) == :promises)
+
+  // No knock takes back a promise, and a rejected version wins none.
+  claim every who in old @week.promised { @week.promised.has(who) }
+  claim if old @answer(start, door) == :rejects { identical(self, old self) }
 
   if (@settled_start() else start) != start or @week.promised.has(door) { return false }
   version = Telling { circle: @circle(), start }

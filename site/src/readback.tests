@@ -161,12 +161,14 @@ pub fn expect_pictures(tab: BrowserTab, model: Model) {
 // The model is as it was before the knock.
 pub fn expect_reply(tab: BrowserTab, model: Model, door: Int) {
   panel = model.panels()[(door - model.first).floor_mod(6)]
-  words = if model.game().story.promised.has(door) {
+  (has_promised, has_all_the_blame) =
+    (model.game().story.promised.has(door), model.attackers() == [door])
+  words = if has_all_the_blame {
+    "all my fault"
+  } else if has_promised {
     "You have my word already."
   } else if panel.harm > 0 and panel.culprit is some(culprit) {
     "You said it yourself: {people[culprit]}’s {tools[culprit]} came first."
-  } else if model.attackers() == [door] {
-    "all my fault"
   } else if panel.harm > 0 and model.is_turned_away() {
     "you told {people[model.game().story.promised[0]]} another story"
   } else {
@@ -175,6 +177,7 @@ pub fn expect_reply(tab: BrowserTab, model: Model, door: Int) {
 
   speech = tab.texts(css(".speech"))[0]
   expect speech.starts_with("{people[door]}: ") and speech.contains(words)
+  expect speech.ends_with(" My promise stands.") == (has_promised and has_all_the_blame)
 }
 
 pub fn expect_last_page(tab: BrowserTab, model: Model) {

@@ -204,6 +204,26 @@ test "homemade games agree with the model, through a break, Undo, the hints and 
   expect model.bests[4] == model.pars[4]
 }
 
+// Generated sessions seldom last until a version can blame just one.
+test "in each week of a slow game, every door answers every version as the model does" {
+  set_time_limit(120s)
+  tab = open_tab("/")
+  var model = Model {}
+  upset(tab, edit model, :open(each(0..4)))
+  while not model.is_over() {
+    while model.attackers().size < 2 { turn(tab, edit model, 1) }
+    knock(tab, edit model, model.attackers()[0])
+    for _ in 0..6 {
+      turn(tab, edit model, 1)
+      if model.is_turned_away() {
+        for door in 0..6 { knock(tab, edit model, door) }
+      }
+    }
+
+    end_week(tab, edit model)
+  }
+}
+
 test "random clicks and reloads never crash the page" {
   set_time_limit(120s)
   tab = open_tab("/")
