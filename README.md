@@ -57,7 +57,7 @@ For the wheel, once the week has a promise:
 
 - **Does it still turn?** Just as before one. The comic, its colors and the line of blame follow, with this week's deeds. Turning isn't a move, and isn't saved.
 - **How is the version that was told shown?** The banner says "ON THE RECORD" at its beginning, and "IT ALL BEGAN…" anywhere else. There a tab on the rim, "MY STORY", marks that beginning, and the button "Back to my story" turns the wheel back to it.
-- **What's said at a door while it's turned away?** A neighbor answers the version that's showing, and may feel justified or reject it. One who would have promised says instead that you told somebody another story, and promises nothing, since a week has one version. One who has promised stands by that, whatever is showing.
+- **What's said at a door while it's turned away?** A neighbor answers the version that's showing, and may feel justified or reject it. One who would have promised says instead that you told somebody another story, and promises nothing, since a week has one version. One who has promised stands by that, whatever is showing. If it blames them alone, they reject it like anyone else, and add "My promise stands." They stay in the doorway, and don't slam the door.
 - **And in the notebook?** The promises stay. Its advice sends you back to your story for more, and a hint that has doors to call on names the beginning again.
 - **When does it turn back by itself?** On a reload, on opening a quarrel, on an Undo that takes back a week, and when another tab saves. Any other Undo, passing the week, starting over and canceling the editor leave it where it is.
 
@@ -83,7 +83,7 @@ These hold for every circle and every beginning.
 - **How a deed reads.** If its doer was harmed in an earlier scene, it's patience when it's milder than the worst such harm, and revenge when it isn't. Its scene names that harm, or the earliest on a tie. Otherwise it's an attack, or a kindness if it's kind. In the four quarrels, each neighbor is the target of just one other, so nobody is harmed twice.
 - **The blame.** A version blames exactly those whom it shows attacking, and always somebody until the circle is kind. The one who started it is among them, and nobody does harm earlier.
 - **The doors.** A neighbor is willing to soften exactly when they look unprovoked and somebody else does too. If they alone look unprovoked, they reject the version. The rest are already kind, or else were provoked and feel justified.
-- **Promises.** A willing neighbor promises, unless another version has already won a promise that week. They then stand by it all week, even against a version that blames them alone. Every promise that's spoken is recorded, and no other. Wording a reply never panics, but the words are only tested.
+- **Promises.** A willing neighbor promises, unless another version has already won a promise that week. They still reject any version that blames them alone, and answer every other by saying that they've promised. No knock takes back a promise, and a rejected version changes nothing. Every promise that's spoken is recorded, and no other. Wording a reply never panics, but the words are only tested.
 - **A week.** All of its promises come from one version, and nobody promises twice. When it passes, those who promised soften by exactly one step, and no other deed changes.
 - **The past.** A week passes only if it won a promise, and is then recorded just as it was. Each week begins with the circle that the last one left.
 - **The endings.** One is declared exactly when no version would soften anybody, which in the four quarrels is when at most one neighbor does harm. A broken circle names all who still do, and every version blames just one of them. If only one is left, no version shows revenge. If it's the kind ending, every version shows six kindnesses.

@@ -5,10 +5,11 @@ import ./neighbors { Neighbor }
 import ./props { Noise }
 
 // Its owner watches from the window until there's a knock, and goes back there after slamming the
-// door.
-pub view House(who: Neighbor, conduct: Conduct, answer: Answer?) {
-  is_open = answer is not none and answer is not some(:rejects)
-  mood = expression(answer, conduct)
+// door. One who has promised stays in the doorway all week, even to reject a version.
+pub view House(who: Neighbor, conduct: Conduct, has_promised: Bool, answer: Answer?) {
+  is_slammed = answer is some(:rejects) and not has_promised
+  is_open = has_promised or (answer is not none and not is_slammed)
+  mood = expression(answer, conduct, has_promised)
 
   <svg class="inked house" viewBox="0 0 160 108" aria-hidden="true">
     <path d="M112 20V3h14v17" fill="#c9772b"/>
@@ -41,15 +42,15 @@ pub view House(who: Neighbor, conduct: Conduct, answer: Answer?) {
         <circle cx={x} cy="87" r="4.5" fill="#f2587a" stroke-width="1.5"/>
       }
     }
-    if answer is some(:rejects) { <Noise word="SLAM!" x={116} y={58} size={24}/> }
+    if is_slammed { <Noise word="SLAM!" x={116} y={58} size={24}/> }
   </svg>
 }
 
-table expression(answer: Answer?, conduct: Conduct) -> Mood {
-  _                      | :kind => :happy
-  some(:promises)        | _     => :sheepish
-  some(:has_promised)    | _     => :sheepish
-  some(:rejects)         | _     => :furious
-  some(:feels_justified) | _     => :serene
-  _                      | _     => :peeved
+table expression(answer: Answer?, conduct: Conduct, has_promised: Bool) -> Mood {
+  _                      | :kind | _    => :happy
+  some(:rejects)         | _     | _    => :furious
+  some(:promises)        | _     | _    => :sheepish
+  _                      | _     | true => :sheepish
+  some(:feels_justified) | _     | _    => :serene
+  _                      | _     | _    => :peeved
 }

@@ -7,6 +7,7 @@ import ./verdict { blamed, hear, looks_unprovoked }
 pub data Week { version: Telling, promised: List<Neighbor> = [] }
 
 // What a knock is met with. It's the neighbor's verdict, unless the week's promises come first.
+// They never come before a rejection.
 pub type Answer =
   | promises
   | has_promised
@@ -74,8 +75,7 @@ pub fn Mediation.answer(self, start: Neighbor, door: Neighbor) -> Answer {
 
   // Anyone else answers the version that's at their door, though a second one wins no promise.
   claim if not @week.promised.has(door) {
-    (result == :rejects) == (verdict == :rejects)
-      and (result == :feels_justified) == (verdict == :feels_justified)
+    (result == :feels_justified) == (verdict == :feels_justified)
       and (result == :already_kind) == (verdict == :already_kind)
   }
 
@@ -83,10 +83,10 @@ pub fn Mediation.answer(self, start: Neighbor, door: Neighbor) -> Answer {
     not @week.promised.is_empty() and start != @week.version.start
   }
 
-  if @week.promised.has(door) { return :has_promised }
   match hear(Telling { circle: @circle(), start }, door) {
-    :softens => if (@settled_start() else start) == start { :promises } else { :compares_notes }
     :rejects => :rejects
+    _ if @week.promised.has(door) => :has_promised
+    :softens => if (@settled_start() else start) == start { :promises } else { :compares_notes }
     :feels_justified => :feels_justified
     :already_kind => :already_kind
   }

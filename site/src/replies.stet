@@ -16,7 +16,10 @@ pub fn reply(talks: Mediation, start: Neighbor, who: Neighbor) -> Text {
       witness = talks.week.promised[0]
       "Perhaps. But we compare notes, and you told {witness.title} another story. One a week!"
     }
-    :rejects => "So it’s all my fault, and nobody else’s? {dismissal(who)}"
+    :rejects => {
+      assurance = if talks.week.promised.has(who) { " My promise stands." } else { "" }
+      "So it’s all my fault, and nobody else’s? {dismissal(who)}{assurance}"
+    }
     :already_kind => small_talk(who)
     :feels_justified => {
       culprit = scene.provocation?.doer else panic("only the provoked feel justified")

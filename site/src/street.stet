@@ -25,7 +25,7 @@ pub view Street() {
 
 view Door(who: Neighbor, conduct: Conduct) {
   live has_promised = game.talks.week.promised.has(who)
-  live answer = if @has_promised or game.visit?.door == who {
+  live answer = if game.visit?.door == who {
     some(game.talks.answer(game.version.start, who))
   } else {
     none
@@ -40,7 +40,7 @@ view Door(who: Neighbor, conduct: Conduct) {
     aria-describedby="habit-{who.name}"
     on.click={if not is_repeat(event) { game.knock(who) }}
   >
-    <House who={who} conduct={conduct} answer={@answer}/>
+    <House who={who} conduct={conduct} has_promised={@has_promised} answer={@answer}/>
     <span class="plate">
       <b>{who.title}</b>
       <span class="habit" class.promised={@has_promised} id="habit-{who.name}">
