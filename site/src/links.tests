@@ -1,5 +1,5 @@
 import test_tabs { BrowserTab, css, open_blank_tab, open_tab, wait }
-import ./playing { fill_in, open_title, open_your_own, press_keys, shows_loss, turn_to }
+import ./playing { begins_on, fill_in, open_title, open_your_own, press_keys, shows_loss, turn_to }
 
 with test_tabs
 
@@ -39,6 +39,25 @@ test "a link that can't be copied is shown to select" with Copier = LockedClipbo
   expect tab.is_disabled("Undo")
   tab.click(each("OK", "3. Bad Blood"))
   expect tab.count(field) == 0
+}
+
+test "the link to select doesn't come back with its quarrel, and the keys work"
+    with Copier = LockedClipboard {} {
+  tab = open_tab("/")
+  for button in ["Copy link", "3. Bad Blood", "1. The Usual Week"] { tab.click(button) }
+  expect tab.count(css(".message")) == 0
+  press_keys(tab, "right b")
+  expect begins_on(tab, "Tuesday") and tab.texts(css("#habit-boris")) == ["cruel → petty"]
+  tab.click("Copy link")
+  expect tab.value(css(".message input")).ends_with("/?quarrel=cDfabE")
+}
+
+test "the link to select doesn't come back after the editor" with Copier = LockedClipboard {} {
+  tab = open_tab("/")
+  for button in ["Copy link", "New quarrel", "Cancel"] { tab.click(button) }
+  expect tab.count(css(".message")) == 0
+  tab.press("a")
+  expect tab.texts(css("#habit-agnes")) == ["petty → kind"]
 }
 
 test "a link is followed once, so a reload stays where the player has gone since" {
