@@ -60,6 +60,42 @@ test "the link to select doesn't come back after the editor" with Copier = Locke
   expect tab.texts(css("#habit-agnes")) == ["petty → kind"]
 }
 
+type Place = Int where 0 <= it <= 1
+type Detour = dismiss | open(Place) | open_elsewhere(Place) | cancel_editor | play_editor
+
+const titles: List<Text> = ["1. The Usual Week", "3. Bad Blood"]
+
+test "the link to select is up only from a refusal until its quarrel is left" (
+  rounds: [(Bool, Detour); 4],
+) with Copier = LockedClipboard {} {
+  set_time_limit(120s)
+  (tab, other) = (open_tab("/"), open_tab("/"))
+  var is_up = false
+  for (copies, detour) in rounds {
+    title = open_title(tab)
+    if copies {
+      tab.click("Copy link")
+      is_up = true
+    }
+
+    match detour {
+      :dismiss => if is_up { tab.click("OK") }
+      :open(place) => tab.click(titles[place])
+      :open_elsewhere(place) => other.click(titles[place])
+      :cancel_editor => for button in ["New quarrel", "Cancel"] { tab.click(button) }
+      :play_editor => for button in ["Your Own", "Play"] { tab.click(button) }
+    }
+
+    is_up = is_up and detour is :open(_) | :open_elsewhere(_) and open_title(tab) == title
+    expect tab.is_visible(css(".message input")) == is_up
+    if not is_up {
+      first = tab.texts(css(".caption"))[0]
+      tab.press("right")
+      expect tab.texts(css(".caption"))[0] != first
+    }
+  }
+}
+
 test "a link is followed once, so a reload stays where the player has gone since" {
   tab = open_tab("/?quarrel=cCdaaa")
   expect open_title(tab) == "Your Own" and tab.address() == "/"
