@@ -70,6 +70,7 @@ For homemade quarrels and links:
 - **What's a surprise?** A random tangle of the chosen par, other than the one in the editor.
 - **What's in a link?** The page's address, and `?quarrel=` with the initials of Agnes's to Fitz's targets, capital for cruel. It's followed once, and then taken out of the address. If it can't be played, the page opens as it would without it, and says so until that's dismissed or the page is reloaded.
 - **What about such a quarrel in a save?** It's an unknown one. If a damaged save has lost the order in which the homemade ones were opened, they're still listed.
+- **What if the browser won't copy a link?** A message shows it, to select. That goes for good when it's dismissed, or when another quarrel or the editor opens, until "Copy link" is refused again.
 - **Where do messages go?** In the page, which makes room for them, so they cover no words. Each has one button. That goes for a failed save too, which is told again only after a save has worked.
 - **Where's the comic on a narrow screen?** Straight after the wheel, the doors and the notebook. The wheel's two buttons stay in sight beside it.
 
@@ -119,7 +120,7 @@ These are about the page.
 - When the wheel turns back by itself, and when it stays.
 - That under "ON THE RECORD" the comic shows the version on which the week's promises were made, and that the last page is only open on an ending. Each is a `tested claim`, which is checked after each event in the page tests.
 - The editor: what it shows, that its keys and Cancel change nothing, and which quarrels it lists, in what order.
-- Copying a link, following it once, and the message for one that's refused.
+- Copying a link, following it once, and the message for one that's refused. Also when the message for a link that couldn't be copied comes and goes, on generated detours.
 - That messages cover nothing, that a week fits a 390 by 844 phone, that every button fits 1024 by 700, that "Back to my story" moves no other, and that the editor's list uses the window's height.
 - The hints' words, by following them to the end of each quarrel, with the wheel turned before each is read.
 - Saving and loading, a browser that can't save, and two tabs at once, including that a press changes only the game that's on the screen.

@@ -21,9 +21,18 @@ pub BrowserClipboard is Copier {
 pub var is_refused = false
 pub var is_copied = false
 
-// A link that the browser wouldn't copy, for as long as its quarrel is open.
+// A link that the browser wouldn't copy, until another quarrel or the editor opens.
 var uncopied: Quarrel? = none
-pub live link_to_select = if @uncopied == game.quarrel { some(link_to(game.quarrel)) } else { none }
+live is_on_screen = @uncopied == game.quarrel and not game.is_editing
+pub live link_to_select = if @is_on_screen { some(link_to(game.quarrel)) } else { none }
+
+// Its message takes the focus, so it mustn't come back unasked. A refusal that arrives after its
+// quarrel was left is forgotten too.
+task forget_link {
+  run while @uncopied is not none and not @is_on_screen
+
+  dismiss_link()
+}
 
 var page_address = "{window.location.origin}{window.location.pathname}"
 

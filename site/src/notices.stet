@@ -15,7 +15,7 @@ pub view Notices() {
         "That link isn't a quarrel that can be played."
       </Notice>
     }
-    if links.link_to_select is some(link) and not game.is_editing {
+    if links.link_to_select is some(link) {
       <Notice on.dismiss={links.dismiss_link()}>
         <label>
           "The link couldn't be copied. Select it here:"
