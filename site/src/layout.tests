@@ -4,6 +4,19 @@ import ./playing { open_with, press_keys }
 
 with test_tabs
 
+type Pointer = finger | mouse
+
+// Nothing slides or fades, so the page can be measured straight after a key.
+fn open_window(width: Int, height: Int, pointer: Pointer, saved: Str? = none) -> BrowserTab {
+  tab = open_blank_tab()
+  if pointer == :finger { tab.add_touch_screen() }
+  tab.set_reduced_motion(true)
+  tab.resize(width, height)
+  if saved is some(text) { tab.store(:local, "progress", text) }
+  tab.visit("/")
+  tab
+}
+
 fn expect_in_sight(tab: BrowserTab, selector: Str, width: F64, height: F64) {
   boxes = tab.bounding_boxes(css(selector))
   expect not boxes.is_empty()
@@ -53,6 +66,17 @@ test "every button fits a window of 1024 by 700, with a message too" {
 
   tab.click("New quarrel")
   expect_in_sight(tab, "button, select", 1024.0, 700.0)
+}
+
+test "the main button's words fit it on a tablet and on a small phone" {
+  set_time_limit(120s)
+  (width, height) = each((1024, 768), (1024, 700), (1100, 768), (320, 568))
+  tab = open_window(width, height, :finger)
+  tab.press("a")
+  expect not tab.overflows_horizontally("Let the week pass")
+  press_keys(tab, "b e right right right w d f b w f c w")
+  tab.click("See the street")
+  expect not tab.overflows_horizontally("Read the last page")
 }
 
 // The homemade quarrel has the longest line of blame, hint and advice.
