@@ -46,15 +46,15 @@ test "on a phone, a week is played without scrolling, and the comic comes next" 
   expect tab.bounding_box(css(".comic")).y < 900.0
 }
 
-// Every tab has a medal, and the notebook has its longest warning.
+// Every tab has a medal, and A F brings the notebook's longest warning.
+const all_medals = `{"quarrel":{"homemade":"BCDEAa"},"casefiles":{"usual_week":MEDAL,"short_fuses":MEDAL,"bad_blood":MEDAL,"long_grudge":MEDAL,"BCDEAa":MEDAL}}`.replace(
+  "MEDAL",
+  `{"best_weeks":6}`,
+)
+
 test "every button fits a window of 1024 by 700, with a message too" {
   set_time_limit(120s)
-  tab = open_with(
-    `{"quarrel":{"homemade":"BCDEAa"},"casefiles":{"usual_week":MEDAL,"short_fuses":MEDAL,"bad_blood":MEDAL,"long_grudge":MEDAL,"BCDEAa":MEDAL}}`.replace(
-      "MEDAL",
-      `{"best_weeks":6}`,
-    )
-  )
+  tab = open_with(all_medals)
   tab.resize(1024, 700)
   tab.visit(each("/", "/?quarrel=aaaaaa"))
   for keys in ["", "a f", "right", "w", "escape"] {
@@ -77,6 +77,29 @@ test "the main button's words fit it on a tablet and on a small phone" {
   press_keys(tab, "b e right right right w d f b w f c w")
   tab.click("See the street")
   expect not tab.overflows_horizontally("Read the last page")
+}
+
+// These steps land on each width at which the layout changes, where there's least room.
+fn expect_words_to_fit(tab: BrowserTab) {
+  for width in List.filled_by(57, step => 320 + 20 * step) + [1680, 1920] {
+    tab.resize(width, 700)
+    expect not tab.overflows_horizontally(css("button"))
+  }
+}
+
+test "every button's words fit it, on every screen and at every width" {
+  set_time_limit(120s)
+  tab = open_window(1920, 700, each(Pointer.finger, Pointer.mouse), saved: all_medals)
+  (keys, button) = each(
+    ("a f right", ""),
+    ("a f w", ""),
+    ("a", "Start over"),
+    ("", "How to play"),
+    ("", "New quarrel"),
+  )
+  press_keys(tab, keys)
+  if button != "" { tab.click(button) }
+  expect_words_to_fit(tab)
 }
 
 // The homemade quarrel has the longest line of blame, hint and advice.
