@@ -122,6 +122,7 @@ These are about the page.
 - The editor: what it shows, that its keys and Cancel change nothing, and which quarrels it lists, in what order.
 - Copying a link, following it once, and the message for one that's refused. Also when the message for a link that couldn't be copied comes and goes, on generated detours.
 - That messages cover nothing, that a week fits a 390 by 844 phone, that every button fits 1024 by 700, that "Back to my story" moves no other, and that the editor's list uses the window's height.
+- That no button's words are wider than it is, on each screen, with a finger and with a mouse, at every 20 pixels of width from 320 to 1440, and at 1680 and 1920.
 - The hints' words, by following them to the end of each quarrel, with the wheel turned before each is read.
 - Saving and loading, a browser that can't save, and two tabs at once, including that a press changes only the game that's on the screen.
 - That a damaged save reads as a sound one with the rest would, for generated damage to any of its parts, and that no next steps lose more. Also when its message comes and goes.

@@ -15,7 +15,17 @@ header { display: flex; flex-wrap: wrap; align-items: baseline; justify-content:
 small { color: inherit; font-size: 0.8rem; }
 .advice { flex: 1; min-height: 3lh; }
 .actions { display: flex; gap: 6px; margin-top: 4px; }
-.actions .primary { flex: 1; min-width: 0; padding-inline: 4px; }
+
+/* Where the other three leave it too little room, its words take two lines. */
+.actions .primary {
+  flex: 1;
+  height: auto;
+  min-width: 0;
+  padding-inline: 4px;
+  line-height: 1.1;
+  white-space: normal;
+  text-wrap: balance;
+}
 
 @media (width < 720px), (1020px <= width < 1280px) {
   p { font-size: 0.95rem; line-height: 1.2; }

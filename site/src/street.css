@@ -32,7 +32,8 @@
 .door-4 { --door: 4; }
 .door-5 { --door: 5; }
 
-.doors { display: grid; grid-template-columns: repeat(6, minmax(0, 1fr)); row-gap: 8px; }
+/* The words on a door are sized by the street's width, so that the longest fit. */
+.doors { container-type: inline-size; display: grid; grid-template-columns: repeat(6, minmax(0, 1fr)); }
 .door { display: block; padding: 0; border-radius: 0; background: none; cursor: pointer; }
 .door :global(.house) { display: block; width: 100%; height: auto; transition: scale 0.15s; }
 .door:hover :global(.house) { scale: 1.04; }
@@ -44,7 +45,8 @@
   padding: 3px 0;
   border-top: var(--outline);
   background: #e3d5b5;
-  font-size: 0.88rem;
+  font-size: min(0.88rem, 1.58cqw);
+  line-height: 1.26rem;
   white-space: nowrap;
 }
 
@@ -52,7 +54,7 @@
 .promised { margin-left: 3px; background: var(--yellow); }
 
 @media (width < 1200px) {
-  .plate { font-size: 0.72rem; }
+  .plate { font-size: min(0.72rem, 1.58cqw); line-height: 1.05rem; }
   .talk { min-height: 3.4rem; }
   .talk .speech { padding-block: 2px; font-size: 0.95rem; line-height: 1.2; }
 }
@@ -62,6 +64,6 @@
   .talk { min-height: 4.2rem; }
   .talk .speech { padding-inline: 10px; font-size: 0.86rem; }
   .speech::after { margin-left: -8px; }
-  .plate { flex-direction: column; align-items: center; line-height: 1.2; }
-  .habit { margin: 0; padding: 0 1px; font-size: min(0.68rem, 2.6vw); }
+  .plate { flex-direction: column; align-items: center; font-size: 0.72rem; line-height: 1.2; }
+  .habit { margin: 0; padding: 0 1px; font-size: min(0.68rem, 2.74cqw); }
 }
