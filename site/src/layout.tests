@@ -102,6 +102,25 @@ test "every button's words fit it, on every screen and at every width" {
   expect_words_to_fit(tab)
 }
 
+test "turning moves no door or button in the four quarrels, and the habits stay in sight" {
+  set_time_limit(120s)
+  (width, height, pointer) = each((1366, 768, Pointer.mouse), (1024, 700, Pointer.finger))
+  tab = open_window(width, height, pointer)
+  for title in ["1. The Usual Week", "2. Short Fuses", "4. The Long Grudge", "3. Bad Blood"] {
+    tab.click(title)
+    before = tab.bounding_boxes(css("button"))
+    for _ in 0..6 {
+      tab.press("right")
+      expect tab.bounding_boxes(css("button")) == before
+      expect_in_sight(tab, ".door, .habit, .caption", F64(width), F64(height))
+    }
+  }
+
+  tab.press("right")
+  expect tab.texts(css(".caption"))[5]
+    == "The next Monday, fuming over Cleo’s baking, Agnes hosed Boris from head to foot."
+}
+
 // The homemade quarrel has the longest line of blame, hint and advice.
 test "Back to my story is in sight, and moves no other button as it comes and goes" {
   set_time_limit(120s)
