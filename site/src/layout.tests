@@ -1,6 +1,9 @@
 // What has to be in sight together, on a phone and on a small laptop.
+import random
 import test_tabs { BrowserTab, css, open_blank_tab, role, wait }
+import ./model { Tangle }
 import ./playing { open_with, press_keys }
+import ./readback { named_in }
 
 with test_tabs
 
@@ -119,6 +122,59 @@ test "turning moves no door or button in the four quarrels, and the habits stay 
   tab.press("right")
   expect tab.texts(css(".caption"))[5]
     == "The next Monday, fuming over Cleo’s baking, Agnes hosed Boris from head to foot."
+}
+
+// The first has the longest line of blame and hint, and the second the longest warning and game.
+// The rest are drawn at random.
+fn sample_tangle(number: Int) -> Tangle {
+  if number == 0 {
+    return Tangle { victims: [1, 0, 0, 0, 0, 0], harms: [2, 1, 1, 1, 1, 1] }
+  }
+
+  if number == 1 { return Tangle { victims: [1, 2, 3, 4, 0, 0], harms: [2; 6] } }
+  var rng = random.new(u64(number))
+  loop {
+    var tangle = Tangle { victims: [0; 6], harms: [1; 6] }
+    for who in 0..6 {
+      tangle.victims[who] = (who + 1 + rng.below(5)) % 6
+      tangle.harms[who] = 1 + rng.below(2)
+    }
+
+    if tangle.par() is not none { return tangle }
+  }
+}
+
+// Turns to a version that shares the blame, and gives the keys of the doors that would promise.
+fn find_willing(tab: BrowserTab) -> List<Text> {
+  loop {
+    blamed = named_in(tab.texts(css(".blame p"))[0])
+    if blamed.size > 1 { return blamed.map(who => "{Char("abcdef"[who])}") }
+    tab.press("right")
+  }
+}
+
+test "in any quarrel and week, turning moves no button, whatever the reply, advice or hint" {
+  set_time_limit(120s)
+  (width, height, pointer) = each((1366, 768, Pointer.mouse), (1024, 700, Pointer.finger))
+  tab = open_window(width, height, pointer)
+  tab.visit("/?quarrel={sample_tangle(each(0..6)).letters()}")
+  others = css("button:not(.back)")
+  while tab.is_visible("Let the week pass") {
+    doors = find_willing(tab)
+    for door in doors[1..] { tab.press(door) }
+    for _ in 0..2 {
+      before = tab.bounding_boxes(others)
+      for _ in 0..6 {
+        tab.press("right")
+        expect tab.bounding_boxes(others) == before
+      }
+
+      expect_in_sight(tab, ".door, .habit", F64(width), F64(height))
+      tab.press_in(role(:button, "Hint"), "enter")
+    }
+
+    tab.press("w")
+  }
 }
 
 // The homemade quarrel has the longest line of blame, hint and advice.
