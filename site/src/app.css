@@ -52,8 +52,14 @@ h1 {
   .premise { font-size: 0.95rem; }
 }
 
+@media (width >= 1020px) {
+  main { padding-block: 8px 6px; }
+  main :global([role="tabpanel"]) { margin-top: 8px; }
+  .spread { row-gap: 6px; }
+  .tools { margin-top: 3px; }
+}
+
 @media (1020px <= width < 1280px) {
-  main { padding-bottom: 8px; }
   h1 { padding-inline: 10px; font-size: 1.35rem; }
   .premise { margin-bottom: 6px; font-size: 0.95rem; }
 }

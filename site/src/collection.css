@@ -26,8 +26,8 @@ li { margin: 0; padding: 4px; }
 
 /* Beside the editor, it runs to the foot of the window before it scrolls. */
 @media (width >= 1020px) {
-  ul { --rest: 184px; max-height: max(22rem, 100svh - var(--rest)); }
-  :global(main:has(.message)) ul { --rest: 232px; }
+  ul { --rest: 160px; max-height: max(22rem, 100svh - var(--rest)); }
+  :global(main:has(.message)) ul { --rest: 208px; }
 }
 
 @media (width < 1020px) {

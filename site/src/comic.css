@@ -92,8 +92,11 @@ q::before {
   .panel:nth-child(n + 4) { --row: 1; }
 }
 
-@media (width >= 1340px) {
-  .caption { min-height: calc(2lh + 12px); }
+/* The doors are under the comic, so every panel keeps room for the longest caption. */
+@media (width >= 1020px) {
+  .comic { --gutter: 8px; }
+  .caption { min-height: calc(3lh + 9px); padding-block: 3px; }
+  .punchline { height: 2.35rem; }
 }
 
 @media (width < 720px) {
@@ -108,8 +111,6 @@ q::before {
 }
 
 @media (1020px <= width < 1200px) {
-  .comic { --gutter: 8px; }
-  .caption { min-height: calc(3lh + 8px); padding-block: 3px; font-size: 0.88rem; }
-  .punchline { height: 2.4rem; }
+  .caption { font-size: 0.88rem; }
   .stamp { font-size: 0.72rem; }
 }

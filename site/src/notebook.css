@@ -11,8 +11,11 @@ p { margin: 0; font: 1.02rem/1.25 var(--font-story); }
   background: var(--page-white);
 }
 
-header { display: flex; flex-wrap: wrap; align-items: baseline; justify-content: space-between; }
-small { color: inherit; font-size: 0.8rem; }
+/* The line about par stays beside the week, where there's room for it to take two lines. */
+header { display: flex; align-items: center; justify-content: space-between; gap: 8px; min-height: 1.8rem; }
+h2 { flex: none; }
+header small { text-align: end; text-wrap: balance; }
+small { color: inherit; font-size: 0.8rem; line-height: 0.9rem; }
 .advice { flex: 1; min-height: 3lh; }
 .actions { display: flex; gap: 6px; margin-top: 4px; }
 
@@ -30,4 +33,9 @@ small { color: inherit; font-size: 0.8rem; }
 @media (width < 720px), (1020px <= width < 1280px) {
   p { font-size: 0.95rem; line-height: 1.2; }
   .notebook { gap: 4px; padding: 6px 10px 10px; }
+}
+
+/* There's room for the longest advice, so that the buttons stay where they are. */
+@media (1020px <= width < 1280px) {
+  .advice { min-height: 4lh; }
 }
