@@ -71,6 +71,47 @@ test "every button fits a window of 1024 by 700, with a message too" {
   expect_in_sight(tab, "button, select", 1024.0, 700.0)
 }
 
+fn expect_week_in_sight(tab: BrowserTab, width: Int, height: Int) {
+  expect_in_sight(
+    tab,
+    ".dial, .blame, .talk p, .door, .notebook p, .notebook small, .actions button",
+    F64(width),
+    F64(height),
+  )
+}
+
+test "the week is in sight with a medal, and past par" {
+  set_time_limit(120s)
+  (width, height) = each((390, 844), (1024, 700))
+  tab = open_window(width, height, :finger)
+  press_keys(tab, "a b e right right right w d f b w f c w")
+  tab.click("Try it again")
+  tab.reload()
+  expect_week_in_sight(tab, width, height)
+  for key in "a right w b w b w right c right".words() {
+    tab.press(key)
+    expect_week_in_sight(tab, width, height)
+  }
+
+  expect tab.is_visible("Week 4") and tab.is_visible("Back to my story")
+  expect tab.texts(css(".notebook small")) == [
+    "Past the perfect 3 weeks. Can all six still be kind?",
+    "Your medal: Kind in a perfect 3 weeks",
+  ]
+}
+
+test "on a phone, the longest warning is in sight with every medal, and so is the break" {
+  set_time_limit(120s)
+  tab = open_window(390, 844, :finger, saved: all_medals)
+  press_keys(tab, "a f")
+  expect tab.has_text(css(".advice"), "That leaves Agnes, Boris, Cleo, Dev and Edie.")
+  expect_week_in_sight(tab, 390, 844)
+  tab.press("w")
+  tab.click("See the street")
+  expect tab.is_visible("The circle breaks")
+  expect_week_in_sight(tab, 390, 844)
+}
+
 test "the main button's words fit it on a tablet and on a small phone" {
   set_time_limit(120s)
   (width, height) = each((1024, 768), (1024, 700), (1100, 768), (320, 568))
