@@ -1,7 +1,7 @@
 // What has to be in sight together, on a phone and on a small laptop.
 import random
 import test_tabs { BrowserTab, css, open_blank_tab, role, wait }
-import ./model { Tangle }
+import ./model { Tangle, pars }
 import ./playing { open_with, press_keys }
 import ./readback { named_in }
 
@@ -215,6 +215,42 @@ test "in any quarrel and week, turning moves no button, whatever the reply, advi
     }
 
     tab.press("w")
+  }
+}
+
+// Each tab has a medal, and the open quarrel's has the longest title.
+fn decorated_save(quarrel: Int) -> Text {
+  tangle = sample_tangle(max(0, quarrel - 4))
+  par = tangle.par() else panic("a sample can be played")
+  keys: List<Text> = ["usual_week", "short_fuses", "bad_blood", "long_grudge", tangle.letters()]
+  weeks = pars.map(it => it) + [par]
+  casefiles = List.filled_by(5, i => "\"{keys[i]}\":\{\"best_weeks\":{weeks[i]}\}").join(",")
+  open = if quarrel < 4 { "\"{keys[quarrel]}\"" } else { "\{\"homemade\":\"{keys[4]}\"\}" }
+  "\{\"quarrel\":{open},\"recent\":[\"{keys[4]}\"],\"casefiles\":\{{casefiles}\}\}"
+}
+
+// One promise a week takes the game past par, and on to a warning and a break.
+test "in any quarrel, every week is in sight with every medal, and its buttons suit a finger" {
+  set_time_limit(120s)
+  (width, height) = each((390, 844), (1024, 700), (1366, 768))
+  tab = open_window(width, height, :finger, saved: decorated_save(each(0..8)))
+  expect tab.count(css(".medal.perfect")) == 5
+  while tab.is_visible("Let the week pass") {
+    door = find_willing(tab)[0]
+    for keys in ["", door, "right {door}"] {
+      press_keys(tab, keys)
+      expect_week_in_sight(tab, width, height)
+    }
+
+    tab.press_in(role(:button, "Hint"), "enter")
+    expect_week_in_sight(tab, width, height)
+    tab.press("w")
+  }
+
+  tab.click("See the street")
+  expect_week_in_sight(tab, width, height)
+  for button in tab.bounding_boxes(css(".actions button, .blame button, .door")) {
+    expect button.width >= 44.0 and button.height >= 44.0
   }
 }
 
