@@ -74,6 +74,12 @@ For homemade quarrels and links:
 - **Where do messages go?** In the page, which makes room for them, so they cover no words. Each has one button. That goes for a failed save too, which is told again only after a save has worked.
 - **Where's the comic on a narrow screen?** Straight after the wheel, the doors and the notebook. The wheel's two buttons stay in sight beside it.
 
+For the layout:
+
+- **What's in sight without scrolling?** At 390 by 844, 1024 by 700 and 1366 by 768, the wheel, the doors, the reply and the notebook's four buttons, whatever the quarrel, week, medals, advice or hint. The page may scroll while a message is up.
+- **What does turning move?** At 1024 by 700 and 1366 by 768, no door and no button. Room is kept for the longest caption, blame, reply and advice, so none is cut short.
+- **What if a button is narrow?** Its words still fit, at any width from 320 to 1920. The main button's take two lines, and a door's get smaller.
+
 ## What's proved
 
 A proof says that an answer is right. It doesn't rule out a panic or a hang, except where that's stated.
@@ -121,7 +127,8 @@ These are about the page.
 - That under "ON THE RECORD" the comic shows the version on which the week's promises were made, and that the last page is only open on an ending. Each is a `tested claim`, which is checked after each event in the page tests.
 - The editor: what it shows, that its keys and Cancel change nothing, and which quarrels it lists, in what order.
 - Copying a link, following it once, and the message for one that's refused. Also when the message for a link that couldn't be copied comes and goes, on generated detours.
-- That messages cover nothing, that a week fits a 390 by 844 phone, that every button fits 1024 by 700, that "Back to my story" moves no other, and that the editor's list uses the window's height.
+- That a week is in sight at 390 by 844, 1024 by 700 and 1366 by 768, through whole games in the four quarrels and a few homemade ones. Also that turning moves no button at the larger two sizes, in the four quarrels' first week and through whole homemade games. That was measured with the Liberation fonts, and a device with wider ones may need more room.
+- That messages cover nothing, that every button fits 1024 by 700, that "Back to my story" moves no other, and that the editor's list uses the window's height.
 - That no button's words are wider than it is, on each screen, with a finger and with a mouse, at every 20 pixels of width from 320 to 1440, and at 1680 and 1920.
 - The hints' words, by following them to the end of each quarrel, with the wheel turned before each is read.
 - Saving and loading, a browser that can't save, and two tabs at once, including that a press changes only the game that's on the screen.

@@ -48,7 +48,10 @@ h1 {
 }
 
 @media (width < 720px) {
-  .spread { gap: 6px; }
+  main { padding-top: 8px; }
+  main :global([role="tabpanel"]) { margin-top: 6px; }
+  header { row-gap: 4px; }
+  .spread { gap: 4px; }
   .premise { font-size: 0.95rem; }
 }
 
@@ -60,6 +63,9 @@ h1 {
 }
 
 @media (1020px <= width < 1280px) {
-  h1 { padding-inline: 10px; font-size: 1.35rem; }
-  .premise { margin-bottom: 6px; font-size: 0.95rem; }
+  /* With a medal on every tab, the header still takes one row. */
+  header { column-gap: 6px; }
+  h1 { padding-inline: 8px; font-size: 1.25rem; }
+  .tools { margin-bottom: 6px; }
+  .premise { margin-bottom: 4px; font-size: 0.95rem; }
 }

@@ -32,7 +32,8 @@ small { color: inherit; font-size: 0.8rem; line-height: 0.9rem; }
 
 @media (width < 720px), (1020px <= width < 1280px) {
   p { font-size: 0.95rem; line-height: 1.2; }
-  .notebook { gap: 4px; padding: 6px 10px 10px; }
+  .notebook { gap: 3px; padding: 3px 10px 8px; }
+  .actions { margin-top: 2px; }
 }
 
 /* There's room for the longest advice, so that the buttons stay where they are. */
