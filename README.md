@@ -90,7 +90,7 @@ These hold for every circle and every beginning.
 - **How a deed reads.** If its doer was harmed in an earlier scene, it's patience when it's milder than the worst such harm, and revenge when it isn't. Its scene names that harm, or the earliest on a tie. Otherwise it's an attack, or a kindness if it's kind. In the four quarrels, each neighbor is the target of just one other, so nobody is harmed twice.
 - **The blame.** A version blames exactly those whom it shows attacking, and always somebody until the circle is kind. The one who started it is among them, and nobody does harm earlier.
 - **The doors.** A neighbor is willing to soften exactly when they look unprovoked and somebody else does too. If they alone look unprovoked, they reject the version. The rest are already kind, or else were provoked and feel justified.
-- **Promises.** A willing neighbor promises, unless another version has already won a promise that week. They still reject any version that blames them alone, and answer every other by saying that they've promised. No knock takes back a promise, and a rejected version changes nothing. Every promise that's spoken is recorded, and no other. Wording a reply never panics, but the words are only tested.
+- **Promises.** A willing neighbor promises, unless another version has already won a promise that week. One who has promised still rejects any version that blames them alone, and answers every other by standing by the promise. No knock takes back a promise, and a rejected version changes nothing. Every promise that's spoken is recorded, and no other. Wording a reply never panics, but the words are only tested.
 - **A week.** All of its promises come from one version, and nobody promises twice. When it passes, those who promised soften by exactly one step, and no other deed changes.
 - **The past.** A week passes only if it won a promise, and is then recorded just as it was. Each week begins with the circle that the last one left.
 - **The endings.** One is declared exactly when no version would soften anybody, which in the four quarrels is when at most one neighbor does harm. A broken circle names all who still do, and every version blames just one of them. If only one is left, no version shows revenge. If it's the kind ending, every version shows six kindnesses.
