@@ -121,3 +121,18 @@ test "each surprise has the par that was asked for, and differs from the one bef
     expect outlook(tab) == "Can be kind in {weeks} weeks" and drawn(tab) != before
   }
 }
+
+test "the editor begins with the quarrel's opening, and stays until a quarrel's tab is clicked" {
+  tab = open_tab("/")
+  tab.click("3. Bad Blood")
+  press_keys(tab, "a w")
+  expect habits(tab).starts_with("petty,")
+  tab.click("New quarrel")
+  expect drawn(tab).starts_with("Agnes is cruel to Boris,")
+    and tab.value("Par of the surprise") == "3"
+  tab.type("Agnes’s habit", "petty")
+  open_your_own(tab)
+  expect drawn(tab).starts_with("Agnes is petty to Boris,")
+  tab.click("3. Bad Blood")
+  expect tab.count(css(".editor")) == 0 and tab.is_visible("Week 2")
+}

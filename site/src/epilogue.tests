@@ -1,5 +1,5 @@
 import test_tabs { css, open_tab, wait }
-import ./playing { knock, play_two_weeks, play_week, press_keys, turn_to }
+import ./playing { knock, open_title, play_two_weeks, play_week, press_keys, turn_to }
 
 with test_tabs
 
@@ -109,4 +109,28 @@ test "declining to try a broken circle again changes nothing, and accepting star
   expect tab.count(css("dialog")) == 0 and tab.is_visible("Week 1") and tab.is_disabled("Undo")
   tab.press("f")
   expect tab.is_enabled("Undo")
+}
+
+test "once the circle is kind, a knock gets small talk, and W only opens the last page again" {
+  tab = open_tab("/")
+  press_keys(tab, "a b e w right right right d f b w f c w")
+  tab.click("See the street")
+  expect tab.is_disabled("Hint")
+  saved = tab.stored(:local, "progress")
+  tab.press("e")
+  expect tab.texts(css(".speech")) == ["Edie: That was my angry period. I’ve moved on."]
+  tab.press("w")
+  expect tab.count(css(".epilogue li")) == 3 and tab.stored(:local, "progress") == saved
+}
+
+test "The Long Grudge's last page leads to the homemade quarrel that was last open" {
+  tab = open_tab("/?quarrel=baaaaa")
+  tab.click("4. The Long Grudge")
+  press_keys(tab, "left left e a w e a w left left c d f b w c f b w")
+  expect tab.texts(css(".score")) == ["It took you 4 weeks. Nobody could have done it faster."]
+  tab.click("Next: Your Own")
+  expect open_title(tab) == "Your Own" and tab.count(css(".editor")) == 0
+  expect tab.is_visible("Week 1") and tab.is_visible("Can all six be kind in 2 weeks?")
+  expect tab.texts(css(".caption"))[0]
+    == "It all began on Wednesday, when Cleo served Agnes the burnt bun."
 }

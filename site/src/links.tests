@@ -172,3 +172,22 @@ test "a quarrel of six weeks earns a star, which stays when it breaks with five 
   expect tab.attribute(css(".portrait [data-mood=happy]"), "data-who") == "fitz"
   expect tab.count(css(".medal.perfect")) == 1
 }
+
+test "the rest of an address stays out of a copied link, and Copied! goes by itself" {
+  tab = open_tab("/?from=ann&quarrel=baaaaa#top")
+  expect open_title(tab) == "Your Own" and tab.address() == "/?from=ann#top"
+  tab.click("Copy link")
+  link = tab.copied() else panic("nothing was copied")
+  expect link.ends_with("/?quarrel=baaaaa")
+  wait(1s)
+  expect tab.is_visible("Copied!")
+  wait(2s)
+  expect not tab.is_visible("Copied!")
+}
+
+test "a link that can't be played saves nothing, and its message doesn't outlast a reload" {
+  tab = open_tab("/?quarrel=bcdefa")
+  expect shows_refusal(tab)
+  tab.reload()
+  expect tab.count(css(".message")) == 0 and tab.stored_keys(:local).is_empty()
+}

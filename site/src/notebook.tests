@@ -43,3 +43,18 @@ test "the challenge changes once the week's number is above par" {
   tab.press("u")
   expect tab.is_visible("Week 3") and tab.is_visible("Can all six be kind in 3 weeks?")
 }
+
+test "the hint stays through starting over, and goes when another quarrel opens" {
+  tab = open_tab("/")
+  tab.press("a")
+  tab.click("Hint")
+  expect tab.texts(css(".advice")) == ["Hint: Call on Boris and Edie. You can be done in week 3."]
+  for button in ["Start over", "Back to week 1"] { tab.click(button) }
+  expect tab.texts(css(".advice"))
+    == ["Hint: Begin with Agnes, and call on Agnes, Boris and Edie. You can be done in week 3."]
+  for title in ["2. Short Fuses", "1. The Usual Week"] {
+    tab.click(title)
+    advice = tab.texts(css(".advice"))[0]
+    expect advice.starts_with("Turn the wheel, then knock.") and not advice.contains("Hint")
+  }
+}

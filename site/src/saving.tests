@@ -3,7 +3,7 @@ import json
 import test_tabs { BrowserTab, css, open_tab }
 import ./casefile { Progress }
 import ./neighbors { Neighbor }
-import ./playing { habits, knock, open_title, open_with, play_week }
+import ./playing { habits, knock, open_title, open_with, play_week, press_keys }
 import ./quarrels { Quarrel }
 
 with test_tabs
@@ -121,4 +121,13 @@ test "a real save opens with each quarrel's game and medal" {
     tab.press_in(css("[role=tab][aria-selected=true]"), "right")
     if open_title(tab) == "Your Own" { tab.press("right") }
   }
+}
+
+test "progress is saved as exactly this text" {
+  tab = open_tab("/")
+  press_keys(tab, "a w")
+  tab.visit("/?quarrel=baaaaa")
+  tab.press("c")
+  expect tab.stored(:local, "progress")
+    == `{"quarrel":{"homemade":"baaaaa"},"casefiles":{"usual_week":{"moves":[{"knock":["agnes","agnes"]},"end_week"]},"baaaaa":{"moves":[{"knock":["agnes","cleo"]}]}},"recent":["baaaaa"]}`
 }

@@ -122,3 +122,17 @@ test "a double click on a door knocks once" {
   tab.double_click("Knock on Boris’s door")
   expect tab.has_text(css(".speech"), "one note only")
 }
+
+test "in a broken circle, the last quarreler slams the door, until the next knock" {
+  tab = open_tab("/")
+  press_keys(tab, "a b e w left f b c w d w")
+  tab.click("See the street")
+  tab.press("f")
+  expect tab.texts(css(".blame p")) == ["This version blames Fitz alone."]
+  expect tab.texts(css(".door:has(#habit-fitz) .house text")) == ["SLAM!"]
+  expect tab.texts(css(".speech"))
+    == ["Fitz: So it’s all my fault, and nobody else’s? Mabel will see you out."]
+  tab.press("a")
+  expect tab.texts(css(".speech")) == ["Agnes: Who started what, dear? Do come and see the tulips."]
+  expect tab.count(css(".house text")) == 0
+}
