@@ -1,6 +1,6 @@
 import json
 import test_tabs { BrowserTab, css, open_tab }
-import ./casefile { Casefile }
+import ./casefile { Casefile, Move }
 import ./playing { begins_on, habits, play_week }
 
 with test_tabs

@@ -1,15 +1,15 @@
 // The page's messages. It makes room for them, so they cover nothing.
-import ./game
 import ./links
+import ./saving
 
 pub view Notices() {
   <div id="messages" role="alert">
-    if game.is_loss_news {
-      <Notice on.dismiss={game.accept_loss()}>
+    if saving.is_loss_news {
+      <Notice on.dismiss={saving.accept_loss()}>
         "Some of your saved progress couldn't be read."
       </Notice>
     }
-    if game.has_save_failed { <SaveFailure/> }
+    if saving.has_failed { <SaveFailure/> }
     if links.is_refused {
       <Notice on.dismiss={links.dismiss_refusal()}>
         "That link isn't a quarrel that can be played."

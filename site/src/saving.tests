@@ -22,24 +22,24 @@ type Stage = first_week | second_week | other_quarrel | over
 type Press = knock | end_week | undo | start_over | try_again
 
 fn progress_at(stage: Stage) -> Progress {
-  var progress = Progress()
-  if stage == :other_quarrel { progress.open(Quarrel.bad_blood) }
-  progress.add(:knock(:agnes, :agnes))
+  var played = Progress()
+  if stage == :other_quarrel { played.open(Quarrel.bad_blood) }
+  played.add(:knock(:agnes, :agnes))
   if stage == :second_week {
-    progress.add(:end_week)
-    progress.add(:knock(:agnes, :boris))
+    played.add(:end_week)
+    played.add(:knock(:agnes, :boris))
   } else if stage == :over {
-    finish_week(edit progress, :agnes, [:boris, :edie])
-    finish_week(edit progress, :fitz, [:fitz, :boris, :cleo])
-    finish_week(edit progress, :dev, [:dev, :fitz])
+    finish_week(edit played, :agnes, [:boris, :edie])
+    finish_week(edit played, :fitz, [:fitz, :boris, :cleo])
+    finish_week(edit played, :dev, [:dev, :fitz])
   }
 
-  progress
+  played
 }
 
-fn finish_week(edit progress: Progress, start: Neighbor, doors: [Neighbor]) {
-  for door in doors { progress.add(:knock(start, door)) }
-  progress.add(:end_week)
+fn finish_week(edit played: Progress, start: Neighbor, doors: [Neighbor]) {
+  for door in doors { played.add(:knock(start, door)) }
+  played.add(:end_week)
 }
 
 table is_offered(press: Press, stage: Stage) -> Bool {
