@@ -13,8 +13,10 @@ import ./help { Help }
 import ./links
 import ./notebook { Notebook }
 import ./notices { Notices }
+import ./screen
 import ./shelf { Shelf }
 import ./street { Street }
+import ./turning
 import ./wheel { Wheel }
 
 with links.Copier = links.BrowserClipboard {}
@@ -31,8 +33,8 @@ view Page() {
   <main
     class="light"
     on.keydown={
-      if game.is_editing {
-        if event.key == "Escape" { game.close_editor() }
+      if screen.is_editing {
+        if event.key == "Escape" { screen.close_editor() }
       } else if @keys.press(event, commands.all) is some(chosen) {
         commands.run(chosen, event.repeat)
       }
@@ -45,9 +47,9 @@ view Page() {
     </header>
     <Notices/>
     <tabs.Panel id="quarrels">
-      if game.is_editing { <Editor/> } else { <Spread/> }
+      if screen.is_editing { <Editor/> } else { <Spread/> }
     </tabs.Panel>
-    if game.is_epilogue_open and game.ending is some(ending) { <Epilogue ending={ending}/> }
+    if screen.is_epilogue_open and game.ending is some(ending) { <Epilogue ending={ending}/> }
     if @is_help_open { <Help on.close={@is_help_open = false}/> }
     <dialog.ConfirmDialog/>
     <tooltips.Tooltips/>
@@ -58,7 +60,7 @@ view Spread() {
   <div class="spread">
     <div class="desk">
       <div class="tools">
-        <button class="small" on.click={game.open_editor()}>"New quarrel"</button>
+        <button class="small" on.click={screen.open_editor()}>"New quarrel"</button>
         <button class="small" on.click={links.copy_link()}>"Copy link"</button>
         <small role="status">
           if links.is_copied { "Copied!" }
@@ -71,7 +73,7 @@ view Spread() {
       <Wheel/>
       <Blame/>
     </div>
-    <div class="strip"><Comic version={game.version}/></div>
+    <div class="strip"><Comic version={turning.version}/></div>
     <div class="street"><Street/></div>
     <div class="round"><Notebook/></div>
   </div>

@@ -2,6 +2,7 @@
 import widgets/shortcuts { Command }
 import ./game
 import ./neighbors { Neighbor }
+import ./turning
 
 pub type Action = turn(notches: Int) | knock(door: Neighbor) | end_week | undo
 
@@ -20,7 +21,7 @@ fn knock_command(door: Neighbor) -> Command<Action> {
 pub fn run(chosen: Action, is_repeat: Bool) {
   if is_repeat and chosen is not :turn(_) { return }
   match chosen {
-    :turn(notches) => game.turn_by(notches)
+    :turn(notches) => turning.turn_by(notches)
     :knock(door) => game.knock(door)
     :end_week => game.end_week()
     :undo => game.undo()

@@ -5,6 +5,7 @@ import ./faces { Cameo }
 import ./game
 import ./neighbors { Neighbor }
 import ./quarrels { Quarrel }
+import ./screen
 import ./surprise { SurprisePar, surprise }
 import ./wheel_face { TangleWheel }
 
@@ -35,7 +36,7 @@ pub view Editor() {
         >
           "Play"
         </button>
-        <button on.click={game.close_editor()}>"Cancel"</button>
+        <button on.click={screen.close_editor()}>"Cancel"</button>
       </footer>
     </div>
     <Collection/>

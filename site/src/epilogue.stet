@@ -6,6 +6,7 @@ import ./faces { Arm, Cameo, Emblem, Figure }
 import ./game
 import ./mediation { Week }
 import ./neighbors { Neighbor }
+import ./screen
 import ./starting_over { try_again }
 import ./verdict { first_blamed }
 
@@ -18,7 +19,7 @@ pub view Epilogue(ending: Ending) {
   <dialog.AlertDialog
     class="epilogue"
     aria-label={headline(ending)}
-    on.close={game.show_epilogue(false)}
+    on.close={screen.show_epilogue(false)}
   >
     <div class="stack">
       // The focus would otherwise start on a button, and scroll a long page to its end.
@@ -33,14 +34,14 @@ pub view Epilogue(ending: Ending) {
         <Score weeks={game.talks.past.size} par={game.par}/>
       }
       <div class="row">
-        <button on.click={game.show_epilogue(false)}>"See the street"</button>
+        <button on.click={screen.show_epilogue(false)}>"See the street"</button>
         <button on.click={try_again()}>"Try it again"</button>
         if game.quarrel.next() is some(next) {
           <button class="primary end" on.click={game.open_quarrel(next)}>
             "Next: {next.title}"
           </button>
         } else if game.quarrel is :homemade(_) {
-          <button class="primary end" on.click={game.open_editor()}>"New quarrel"</button>
+          <button class="primary end" on.click={screen.open_editor()}>"New quarrel"</button>
         } else {
           <button class="primary end" on.click={game.open_your_own()}>"Next: Your Own"</button>
         }

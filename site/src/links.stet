@@ -3,6 +3,7 @@ import browser
 import router
 import ./game
 import ./quarrels { Quarrel }
+import ./screen
 import ./tangle { read_tangle, spell }
 
 // The clipboard is behind a port so that a test can have it refuse.
@@ -23,7 +24,7 @@ pub var is_copied = false
 
 // A link that the browser wouldn't copy, until another quarrel or the editor opens.
 var uncopied: Quarrel? = none
-live is_on_screen = @uncopied == game.quarrel and not game.is_editing
+live is_on_screen = @uncopied == game.quarrel and not screen.is_editing
 pub live link_to_select = if @is_on_screen { some(link_to(game.quarrel)) } else { none }
 
 // Its message takes the focus, so it mustn't come back unasked. A refusal that arrives after its

@@ -5,8 +5,10 @@ import ./epilogue { Moral, headline }
 import ./game
 import ./hint { hint, next_steps }
 import ./icon_button { IconButton }
+import ./screen
 import ./shelf { medal_title }
 import ./starting_over { start_over }
+import ./turning
 
 pub view Notebook() {
   live week = game.talks.past.size + 1
@@ -30,13 +32,13 @@ pub view Notebook() {
           "Let the week pass"
         </button>
       } else {
-        <button class="primary" on.click={game.show_epilogue(true)}>"Read the last page"</button>
+        <button class="primary" on.click={screen.show_epilogue(true)}>"Read the last page"</button>
       }
       <IconButton
         label="Hint"
-        aria-pressed={game.wants_hint}
+        aria-pressed={screen.wants_hint}
         disabled={game.ending is not none}
-        on.click={game.toggle_hint()}
+        on.click={screen.show_hint(not screen.wants_hint)}
       >
         <Icon name={icons.lightbulb}/>
       </IconButton>
@@ -61,7 +63,7 @@ fn challenge(week: Int, par: Int) -> Text {
 view Advice() {
   if game.ending is some(ending) {
     <Moral ending={ending}/>
-  } else if game.wants_hint {
+  } else if screen.wants_hint {
     <Hint/>
   } else if game.talks.week.outcome().ending() is some(:broken(holdouts)) {
     if holdouts.size == 1 {
@@ -75,7 +77,7 @@ view Advice() {
     <b>"That’s everyone!"</b> " Let the week pass, and see what they do."
   } else if game.is_settled {
     <b>{names(game.talks.week.promised)}</b>
-    if game.is_on_record {
+    if turning.is_on_record {
       " will soften. Take this version to other doors, or let the week pass."
     } else {
       " will soften. Go back to your story for more, or let the week pass."
@@ -89,5 +91,5 @@ view Advice() {
 view Hint() {
   live steps = next_steps(game.talks)
 
-  <b>"Hint: "</b> {hint(game.talks, @steps, game.version.start)}
+  <b>"Hint: "</b> {hint(game.talks, @steps, turning.version.start)}
 }

@@ -3,6 +3,7 @@ import icons { Icon }
 import widgets/tabs
 import ./game
 import ./quarrels { Quarrel, the_four }
+import ./screen
 
 // The place of the tab that the homemade quarrels and the editor share.
 const your_own: Int = the_four.size
@@ -16,7 +17,9 @@ pub view Shelf() {
       class="shelf"
       aria-label="Quarrels"
       items={List.filled_by(your_own + 1, place => place)}
-      selected={if game.is_editing { your_own } else { the_four.find(game.quarrel) else your_own }}
+      selected={
+        if screen.is_editing { your_own } else { the_four.find(game.quarrel) else your_own }
+      }
       on.select={
         if value == your_own { game.open_your_own() } else { game.open_quarrel(the_four[value]) }
       }

@@ -3,11 +3,13 @@ import ./circle { Conduct }
 import ./game
 import ./house { House }
 import ./neighbors { Neighbor }
+import ./screen
+import ./turning
 
 pub view Street() {
   <section aria-label="The street">
     <div class="talk" role="status">
-      if game.visit is some(visit) {
+      if screen.visit is some(visit) {
         <p class="speech door-{Int(visit.door)}" key={visit.words}>
           <b>"{visit.door.title}: "</b>{visit.words}
         </p>
@@ -17,7 +19,7 @@ pub view Street() {
     </div>
     <div class="doors">
       for who in Neighbor.all {
-        <Door who={who} conduct={game.version.circle.deed(who).conduct}/>
+        <Door who={who} conduct={turning.version.circle.deed(who).conduct}/>
       }
     </div>
   </section>
@@ -25,14 +27,14 @@ pub view Street() {
 
 view Door(who: Neighbor, conduct: Conduct) {
   live has_promised = game.talks.week.promised.has(who)
-  live answer = if game.visit?.door == who {
-    some(game.talks.answer(game.version.start, who))
+  live answer = if screen.visit?.door == who {
+    some(game.talks.answer(turning.version.start, who))
   } else {
     none
   }
 
   // The rest of a double click would only talk over the reply.
-  fn is_repeat(click: PointerEvent) -> Bool { click.click_count > 1 and game.visit?.door == who }
+  fn is_repeat(click: PointerEvent) -> Bool { click.click_count > 1 and screen.visit?.door == who }
 
   <button
     class="plain door"

@@ -2,6 +2,7 @@
 import ./dial { angle_of, notch_degrees, to_notches, turn_between }
 import ./game
 import ./neighbors { Neighbor }
+import ./turning
 import ./wheel_face { Marker, ToldMark, WheelFace }
 
 // A press that turns the wheel by fewer degrees than this is a tap.
@@ -27,7 +28,7 @@ data Grip { pointer: Int, pressed: Spot, pointer_angle: F64?, rotation: F64, tra
 pub view Wheel() {
   var grip: Grip? = none
   var last_tap: Spot? = none
-  live at_rest = -F64(game.notch) * notch_degrees
+  live at_rest = -F64(turning.notch) * notch_degrees
   live rotation = @grip?.rotation else @at_rest
 
   fn take_hold(press: PointerEvent) {
@@ -56,7 +57,7 @@ pub view Wheel() {
       traveled: held.traveled + turn.abs(),
     }
 
-    game.turn_to(to_notches(-@rotation))
+    turning.turn_to(to_notches(-@rotation))
   }
 
   fn let_go(release: PointerEvent) {
@@ -70,7 +71,7 @@ pub view Wheel() {
     is_repeat = @last_tap is some(last) and is_double_click(last, pressed)
     @last_tap = spot_of(release)
     if not is_repeat and is_on_rim(release) and pointer_angle(release) is some(angle) {
-      game.turn_by(to_notches(angle))
+      turning.turn_by(to_notches(angle))
     }
   }
 
@@ -80,7 +81,7 @@ pub view Wheel() {
       class.held={@grip is not none}
       viewBox="-210 -210 420 420"
       role="img"
-      aria-label={description(game.version.start, game.told)}
+      aria-label={description(turning.version.start, game.told)}
       on.pointerdown={take_hold(event)}
       on.pointermove={drag(event)}
       on.pointerup={let_go(event)}
@@ -88,13 +89,15 @@ pub view Wheel() {
     >
       <circle class="shadow" cx="4" cy="5" r="190"/>
       <g class="rotor" style.rotate="{@rotation}deg">
-        if game.told is some(told) { <ToldMark who={told} place={game.version.place(told)}/> }
-        <WheelFace version={game.version} rotation={@rotation}/>
+        if game.told is some(told) {
+          <ToldMark who={told} place={turning.version.place(told)}/>
+        }
+        <WheelFace version={turning.version} rotation={@rotation}/>
       </g>
-      <Marker is_on_record={game.is_on_record}/>
+      <Marker is_on_record={turning.is_on_record}/>
     </svg>
-    if game.is_turned_away {
-      <button class="small back" on.click={game.turn_back()}>"Back to my story"</button>
+    if turning.is_turned_away {
+      <button class="small back" on.click={turning.turn_back()}>"Back to my story"</button>
     }
   </div>
 }
