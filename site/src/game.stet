@@ -3,7 +3,7 @@ import ./neighbors { Neighbor }
 import ./quarrels { Quarrel }
 import ./replies { reply }
 import ./saving
-import ./screen { Visit }
+import ./screen
 import ./turning
 
 pub live quarrel = saving.progress.quarrel
@@ -41,7 +41,7 @@ pub fn open_your_own() {
 
 pub fn knock(door: Neighbor) {
   start = turning.version.start
-  screen.show_visit(Visit { door, words: reply(@talks, start, door) })
+  screen.show_reply(reply(@talks, start, door))
   saving.add(:knock(start, door))
 }
 

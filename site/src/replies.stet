@@ -1,15 +1,20 @@
 // What the neighbors say on their doorsteps.
 import ./captions { instrument }
 import ./circle { Conduct }
-import ./mediation { Mediation }
+import ./mediation { Answer, Mediation }
 import ./neighbors { Neighbor }
 import ./telling { Telling }
 
-pub fn reply(talks: Mediation, start: Neighbor, who: Neighbor) -> Text {
+// What a knock was met with. The speech bubble shows its words, and the house acts out its answer.
+pub data Reply { door: Neighbor, answer: Answer, words: Text }
+
+// `talks` is the game as it stands before the knock.
+pub fn reply(talks: Mediation, start: Neighbor, who: Neighbor) -> Reply {
   claim never panics
 
   scene = Telling { circle: talks.circle(), start }.scene(who)
-  match talks.answer(start, who) {
+  answer = talks.answer(start, who)
+  words: Text = match answer {
     :promises => promise(who, scene.deed.conduct)
     :has_promised => "You have my word already. Give me until next week."
     :compares_notes => {
@@ -26,6 +31,8 @@ pub fn reply(talks: Mediation, start: Neighbor, who: Neighbor) -> Text {
       "You said it yourself: {culprit.title}’s {instrument(culprit)} came first. {excuse(who)}"
     }
   }
+
+  Reply { door: who, answer, words }
 }
 
 table promise(who: Neighbor, conduct: Conduct) -> Str {

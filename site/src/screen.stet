@@ -1,14 +1,12 @@
 // What comes and goes on the screen: the editor, a reply, the hint and the last page. None of it is
 // saved.
 import ./game
-import ./neighbors { Neighbor }
-
-pub data Visit { door: Neighbor, words: Text }
+import ./replies { Reply }
 
 // The editor takes the open quarrel's place on the screen, and leaves its game alone.
 pub var is_editing = false
 
-pub var visit: Visit? = none
+pub var reply: Reply? = none
 pub var wants_hint = false
 pub var is_epilogue_open = false
 
@@ -25,7 +23,7 @@ pub fn close_editor() {
   @is_editing = false
 }
 
-pub fn show_visit(take latest: Visit?) { @visit = latest }
+pub fn show_reply(take latest: Reply?) { @reply = latest }
 
 pub fn show_hint(is_wanted: Bool) { @wants_hint = is_wanted }
 
@@ -33,6 +31,6 @@ pub fn show_epilogue(is_open: Bool) { @is_epilogue_open = is_open }
 
 // A reply and a last page belong to the game as it was.
 pub fn put_away() {
-  show_visit(none)
+  show_reply(none)
   show_epilogue(false)
 }

@@ -9,9 +9,9 @@ import ./turning
 pub view Street() {
   <section aria-label="The street">
     <div class="talk" role="status">
-      if screen.visit is some(visit) {
-        <p class="speech door-{Int(visit.door)}" key={visit.words}>
-          <b>"{visit.door.title}: "</b>{visit.words}
+      if screen.reply is some(reply) {
+        <p class="speech door-{Int(reply.door)}" key={reply.words}>
+          <b>"{reply.door.title}: "</b>{reply.words}
         </p>
       } else {
         <p class="aside">"Knock on a door to tell this version."</p>
@@ -27,14 +27,10 @@ pub view Street() {
 
 view Door(who: Neighbor, conduct: Conduct) {
   live has_promised = game.talks.week.promised.has(who)
-  live answer = if screen.visit?.door == who {
-    some(game.talks.answer(turning.version.start, who))
-  } else {
-    none
-  }
+  live answer = if screen.reply?.door == who { screen.reply?.answer } else { none }
 
   // The rest of a double click would only talk over the reply.
-  fn is_repeat(click: PointerEvent) -> Bool { click.click_count > 1 and screen.visit?.door == who }
+  fn is_repeat(click: PointerEvent) -> Bool { click.click_count > 1 and screen.reply?.door == who }
 
   <button
     class="plain door"

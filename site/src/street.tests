@@ -7,8 +7,11 @@ with test_tabs
 test "an unprovoked neighbor promises once, and the deed changes when the week passes" {
   tab = open_tab("/")
   expect tab.texts(css(".blame p")) == ["This version blames Agnes, Boris and Edie."]
-  knock(tab, "Boris")
-  knock(tab, "Boris")
+  for _ in 0..2 {
+    knock(tab, "Boris")
+    expect tab.attribute(css(".in-doorway .face"), "data-mood") == "sheepish"
+  }
+
   expect tab.has_text(css(".speech"), "You have my word already.")
   expect habits(tab) == "petty, cruel → petty, petty, petty, petty, cruel"
   expect tab.has_text(css(".comic"), "Boris blasted")

@@ -18,7 +18,7 @@ pub fn turn_to(wanted: Int) {
   claim never uses Storage except [Storage.get]
 
   if wanted == @notch { return }
-  screen.show_visit(none)
+  screen.show_reply(none)
   @notch = wanted
 }
 
