@@ -13,9 +13,9 @@ pub live talks = saving.progress.talks()
 pub live has_begun = @talks.has_begun()
 pub live ending = @talks.circle().ending()
 
-// The beginning of the version that this week's promises were made on.
-pub live told = @talks.settled_start()
-pub live is_settled = @told is not none
+// A version counts as told once it has won a promise. This is where this week's begins.
+pub live told_start = @talks.told_start()
+pub live has_told = @told_start is not none
 
 pub fn best_weeks(of: Quarrel) -> Int? { saving.progress.best_weeks(of) }
 
@@ -46,7 +46,7 @@ pub fn knock(door: Neighbor) {
 }
 
 pub fn end_week() {
-  if @is_settled {
+  if @has_told {
     screen.put_away()
     saving.add(:end_week)
     screen.show_hint(false)
@@ -57,7 +57,7 @@ pub fn end_week() {
 
 pub fn undo() {
   if not @has_begun { return }
-  takes_back_a_week = not @is_settled
+  takes_back_a_week = not @has_told
   screen.put_away()
   saving.undo()
   if takes_back_a_week { turning.turn_back() }

@@ -19,7 +19,9 @@ pub BrowserClipboard is Copier {
   }
 }
 
-pub var is_refused = false
+// Whether the page was opened by a link that can't be played, until that's dismissed.
+pub var is_unplayable = false
+
 pub var is_copied = false
 
 // A link that the browser wouldn't copy, until another quarrel or the editor opens.
@@ -27,12 +29,12 @@ var uncopied: Quarrel? = none
 live is_on_screen = @uncopied == game.quarrel and not screen.is_editing
 pub live link_to_select = if @is_on_screen { some(link_to(game.quarrel)) } else { none }
 
-// Its message takes the focus, so it mustn't come back unasked. A refusal that arrives after its
-// quarrel was left is forgotten too.
-task forget_link {
+// Its message takes the focus, so it mustn't come back unasked. It's forgotten too if the
+// clipboard only refuses after the quarrel was left.
+task forget_uncopied {
   run while @uncopied is not none and not @is_on_screen
 
-  dismiss_link()
+  dismiss_uncopied()
 }
 
 var page_address = "{window.location.origin}{window.location.pathname}"
@@ -45,7 +47,7 @@ pub fn follow() {
   if read_tangle(letters) is some(tangle) and Quarrel.from_tangle(tangle) is some(quarrel) {
     game.open_quarrel(quarrel)
   } else {
-    @is_refused = true
+    @is_unplayable = true
   }
 
   if Href.on_this_site(without_quarrel(router.url)) is some(address) { router.replace(address) }
@@ -74,6 +76,6 @@ pub action copy_link() {
   @is_copied = false
 }
 
-pub fn dismiss_refusal() { @is_refused = false }
+pub fn dismiss_unplayable() { @is_unplayable = false }
 
-pub fn dismiss_link() { @uncopied = none }
+pub fn dismiss_uncopied() { @uncopied = none }

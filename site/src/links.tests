@@ -3,7 +3,7 @@ import ./playing { begins_on, fill_in, open_title, open_your_own, press_keys, sh
 
 with test_tabs
 
-fn shows_refusal(tab: BrowserTab) -> Bool {
+fn shows_unplayable(tab: BrowserTab) -> Bool {
   tab.is_visible("That link isn't a quarrel that can be played.")
 }
 
@@ -65,7 +65,7 @@ type Detour = dismiss | open(Place) | open_elsewhere(Place) | cancel_editor | pl
 
 const titles: List<Text> = ["1. The Usual Week", "3. Bad Blood"]
 
-test "the link to select is up only from a refusal until its quarrel is left" (
+test "the link to select is up only from a refused copy until its quarrel is left" (
   rounds: [(Bool, Detour); 4],
 ) with Copier = LockedClipboard {} {
   set_time_limit(120s)
@@ -112,19 +112,19 @@ test "a link that can't be played changes nothing, and says so until that's dism
   saved = tab.stored(:local, "progress")
   for letters in ["bcdefa", "aaaaaa", "baaaa", "baaaag", "", "%ff%00aaaa", "bad_blood"] {
     tab.visit("/?quarrel={letters}")
-    expect shows_refusal(tab) and tab.stored(:local, "progress") == saved
+    expect shows_unplayable(tab) and tab.stored(:local, "progress") == saved
     expect open_title(tab) == "1. The Usual Week" and tab.is_visible("Week 2")
   }
 
   tab.press("b")
   wait(10m)
-  expect shows_refusal(tab)
+  expect shows_unplayable(tab)
   tab.click("OK")
-  expect not shows_refusal(tab)
+  expect not shows_unplayable(tab)
 
   tab.visit("/?quarrel=cDfabE")
   expect open_title(tab) == "1. The Usual Week" and tab.is_visible("Week 2")
-  expect not shows_refusal(tab)
+  expect not shows_unplayable(tab)
 }
 
 test "a link keeps what can be read of a damaged save, and still tells of the loss" {
@@ -187,7 +187,7 @@ test "the rest of an address stays out of a copied link, and Copied! goes by its
 
 test "a link that can't be played saves nothing, and its message doesn't outlast a reload" {
   tab = open_tab("/?quarrel=bcdefa")
-  expect shows_refusal(tab)
+  expect shows_unplayable(tab)
   tab.reload()
   expect tab.count(css(".message")) == 0 and tab.stored_keys(:local).is_empty()
 }

@@ -56,8 +56,9 @@ pub fn Mediation.circle(self) -> Circle { @week.version.circle }
 
 pub fn Mediation.has_begun(self) -> Bool { not (@past.is_empty() and @week.promised.is_empty()) }
 
-// Once a version has won a promise, it's the only one that can win any that week.
-pub fn Mediation.settled_start(self) -> Neighbor? {
+// The beginning of the version that was told. That's the first to win a promise this week, and the
+// only one that can win any more.
+pub fn Mediation.told_start(self) -> Neighbor? {
   claim (result is none) == @week.promised.is_empty()
   claim if result is some(start) { start == @week.version.start }
 
@@ -86,7 +87,7 @@ pub fn Mediation.answer(self, start: Neighbor, door: Neighbor) -> Answer {
   match hear(Telling { circle: @circle(), start }, door) {
     :rejects => :rejects
     _ if @week.promised.has(door) => :has_promised
-    :softens => if (@settled_start() else start) == start { :promises } else { :compares_notes }
+    :softens => if (@told_start() else start) == start { :promises } else { :compares_notes }
     :feels_justified => :feels_justified
     :already_kind => :already_kind
   }
@@ -94,10 +95,10 @@ pub fn Mediation.answer(self, start: Neighbor, door: Neighbor) -> Answer {
 
 // Tells the version that begins with `start` at one door. Returns whether that won a new promise.
 pub fn Mediation.knock(edit self, start: Neighbor, door: Neighbor) -> Bool {
-  spec is_allowed = (old @settled_start() else start) == start and not old @week.promised.has(door)
+  spec is_allowed = (old @told_start() else start) == start and not old @week.promised.has(door)
   claim result == (is_allowed and hear(Telling { circle: old @circle(), start }, door) == :softens)
   claim if result {
-    @week.promised == old @week.promised + [door] and @settled_start() == start
+    @week.promised == old @week.promised + [door] and @told_start() == start
   }
 
   claim if not result { identical(self, old self) }
@@ -110,7 +111,7 @@ pub fn Mediation.knock(edit self, start: Neighbor, door: Neighbor) -> Bool {
   claim every who in old @week.promised { @week.promised.has(who) }
   claim if old @answer(start, door) == :rejects { identical(self, old self) }
 
-  if (@settled_start() else start) != start or @week.promised.has(door) { return false }
+  if (@told_start() else start) != start or @week.promised.has(door) { return false }
   version = Telling { circle: @circle(), start }
   if hear(version, door) != :softens { return false }
   @week.version = version

@@ -28,7 +28,7 @@ pub view Notebook() {
     }
     <div class="actions">
       if game.ending is none {
-        <button class="primary" disabled={not game.is_settled} on.click={game.end_week()}>
+        <button class="primary" disabled={not game.has_told} on.click={game.end_week()}>
           "Let the week pass"
         </button>
       } else {
@@ -75,7 +75,7 @@ view Advice() {
     }
   } else if game.talks.week.outcome().ending() is some(:kind) {
     <b>"That’s everyone!"</b> " Let the week pass, and see what they do."
-  } else if game.is_settled {
+  } else if game.has_told {
     <b>{names(game.talks.week.promised)}</b>
     if turning.is_on_record {
       " will soften. Take this version to other doors, or let the week pass."

@@ -10,13 +10,13 @@ pub view Notices() {
       </Notice>
     }
     if saving.has_failed { <SaveFailure/> }
-    if links.is_refused {
-      <Notice on.dismiss={links.dismiss_refusal()}>
+    if links.is_unplayable {
+      <Notice on.dismiss={links.dismiss_unplayable()}>
         "That link isn't a quarrel that can be played."
       </Notice>
     }
     if links.link_to_select is some(link) {
-      <Notice on.dismiss={links.dismiss_link()}>
+      <Notice on.dismiss={links.dismiss_uncopied()}>
         <label>
           "The link couldn't be copied. Select it here:"
           <input readonly autofocus value={link} on.keydown={event.stop_propagation()}/>

@@ -38,33 +38,33 @@ pub proof fn par_can_be_reached(quarrel: Quarrel) {
 
   opening = quarrel.circle()
   if quarrel is :usual_week {
-    first = told(opening, :agnes, [:agnes, :boris, :edie])
-    second = told(first.outcome(), :dev, [:dev, :fitz, :boris])
-    leads_to_kindness(told(second.outcome(), :dev, [:fitz, :cleo]), 1)
+    first = week_of(opening, :agnes, [:agnes, :boris, :edie])
+    second = week_of(first.outcome(), :dev, [:dev, :fitz, :boris])
+    leads_to_kindness(week_of(second.outcome(), :dev, [:fitz, :cleo]), 1)
     leads_to_kindness(second, 2)
     leads_to_kindness(first, 3)
   } else if quarrel is :short_fuses {
-    first = told(opening, :agnes, [:agnes, :boris, :dev, :edie])
-    leads_to_kindness(told(first.outcome(), :dev, [:dev, :edie, :fitz, :boris, :cleo]), 1)
+    first = week_of(opening, :agnes, [:agnes, :boris, :dev, :edie])
+    leads_to_kindness(week_of(first.outcome(), :dev, [:dev, :edie, :fitz, :boris, :cleo]), 1)
     leads_to_kindness(first, 2)  // Each game is followed back to its first week.
   } else if quarrel is :bad_blood {
-    first = told(opening, :boris, [:boris, :cleo, :edie])
-    second = told(first.outcome(), :dev, [:dev, :agnes, :cleo])
-    leads_to_kindness(told(second.outcome(), :boris, [:boris, :fitz, :agnes]), 1)
+    first = week_of(opening, :boris, [:boris, :cleo, :edie])
+    second = week_of(first.outcome(), :dev, [:dev, :agnes, :cleo])
+    leads_to_kindness(week_of(second.outcome(), :boris, [:boris, :fitz, :agnes]), 1)
     leads_to_kindness(second, 2)
     leads_to_kindness(first, 3)
   } else if quarrel is :long_grudge {
-    first = told(opening, :edie, [:edie, :agnes])
-    second = told(first.outcome(), :edie, [:edie, :agnes])
-    third = told(second.outcome(), :cleo, [:cleo, :dev, :fitz, :boris])
-    leads_to_kindness(told(third.outcome(), :cleo, [:cleo, :fitz, :boris]), 1)
+    first = week_of(opening, :edie, [:edie, :agnes])
+    second = week_of(first.outcome(), :edie, [:edie, :agnes])
+    third = week_of(second.outcome(), :cleo, [:cleo, :dev, :fitz, :boris])
+    leads_to_kindness(week_of(third.outcome(), :cleo, [:cleo, :fitz, :boris]), 1)
     leads_to_kindness(third, 2)
     leads_to_kindness(second, 3)
     leads_to_kindness(first, 4)
   }
 }
 
-spec fn told(circle: Circle, start: Neighbor, promised: List<Neighbor>) -> Week {
+spec fn week_of(circle: Circle, start: Neighbor, promised: List<Neighbor>) -> Week {
   Week { version: Telling { circle, start }, promised }
 }
 

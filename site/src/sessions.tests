@@ -103,7 +103,7 @@ fn play(tab: BrowserTab, edit model: Model, round: Round) {
   upset(tab, edit model, round.afterward)
 }
 
-// Only the four are on the shelf if the link is refused.
+// Only the four are on the shelf if the link can't be played.
 fn follow_link(edit model: Model, tangle: Tangle) -> BrowserTab {
   tab = open_tab("/?quarrel={tangle.letters()}")
   if tangle.par() is some(par) { model.add_homemade(tangle, par) } else { tab.click("OK") }

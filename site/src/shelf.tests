@@ -13,7 +13,7 @@ test "each quarrel keeps its own half-finished week" {
   expect habits(tab) == "petty → kind, cruel, petty, petty, petty, cruel"
 }
 
-test "the wheel stays where a promise held it, when another quarrel is opened" {
+test "opening a quarrel with no promise leaves the wheel where a reload turned it" {
   tab = open_tab("/")
   turn_to(tab, "Thursday")
   knock(tab, "Dev")

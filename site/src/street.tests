@@ -23,7 +23,7 @@ test "an unprovoked neighbor promises once, and the deed changes when the week p
   expect tab.is_visible("Week 2")
 }
 
-test "a provoked neighbor changes nothing, and the wheel stays free" {
+test "a provoked neighbor changes nothing, and turning puts their reply away" {
   tab = open_tab("/")
   knock(tab, "Cleo")
   expect tab.has_text(css(".speech"), "Cleo: You said it yourself: Agnes’s hose came first.")

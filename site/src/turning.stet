@@ -5,10 +5,10 @@ import ./game
 import ./screen
 import ./telling { Telling }
 
-pub var notch = nearest_notch(0, game.told else :agnes)
+pub var notch = nearest_notch(0, game.told_start else :agnes)
 pub live version = Telling { circle: game.talks.circle(), start: start_at(@notch) }
-pub live is_on_record = game.told is some(start) and start == @version.start
-pub live is_turned_away = game.is_settled and not @is_on_record
+pub live is_on_record = game.told_start is some(start) and start == @version.start
+pub live is_turned_away = game.has_told and not @is_on_record
 
 // Under the banner "ON THE RECORD", the comic shows the version that the promises were made on.
 tested claim if @is_on_record { @version == game.talks.week.version }
@@ -31,5 +31,5 @@ pub fn turn_by(notches: Int) {
 pub fn turn_back() {
   claim never uses Storage except [Storage.get]
 
-  if game.told is some(start) { turn_to(nearest_notch(@notch, start)) }
+  if game.told_start is some(start) { turn_to(nearest_notch(@notch, start)) }
 }

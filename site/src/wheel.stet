@@ -81,7 +81,7 @@ pub view Wheel() {
       class.held={@grip is not none}
       viewBox="-210 -210 420 420"
       role="img"
-      aria-label={description(turning.version.start, game.told)}
+      aria-label={description(turning.version.start, game.told_start)}
       on.pointerdown={take_hold(event)}
       on.pointermove={drag(event)}
       on.pointerup={let_go(event)}
@@ -89,8 +89,8 @@ pub view Wheel() {
     >
       <circle class="shadow" cx="4" cy="5" r="190"/>
       <g class="rotor" style.rotate="{@rotation}deg">
-        if game.told is some(told) {
-          <ToldMark who={told} place={turning.version.place(told)}/>
+        if game.told_start is some(who) {
+          <ToldMark who={who} place={turning.version.place(who)}/>
         }
         <WheelFace version={turning.version} rotation={@rotation}/>
       </g>
@@ -102,8 +102,8 @@ pub view Wheel() {
   </div>
 }
 
-fn description(start: Neighbor, told: Neighbor?) -> Text {
-  mark = if told is some(who) {
+fn description(start: Neighbor, told_start: Neighbor?) -> Text {
+  mark = if told_start is some(who) {
     " with {who.title} marked as the beginning that you told,"
   } else {
     ""
