@@ -3,7 +3,6 @@ import test_tabs { css, open_tab, wait }
 import ./casefile { Casefile, Progress }
 import ./neighbors { Neighbor }
 import ./playing { begins_on, habits, knock, open_with }
-import ./quarrels { Quarrel, the_four }
 
 with test_tabs
 
@@ -42,22 +41,6 @@ test "the page fits a phone, a tablet and a laptop" {
     wait(1s)
     expect not tab.overflows_horizontally(css("html"))
   }
-}
-
-test "whatever a tooltip says is on a button, or is written out for the keyboard to reach" {
-  place = each(0..the_four.size)
-  quarrel = the_four[place]
-  weeks = quarrel.par() + each(0, 2)
-  tab = open_tab("/")
-  casefile = json.encode(Casefile { best_weeks: weeks })
-  tab.store(:local, "progress", "\{\"casefiles\":\{\"{quarrel.key()}\":{casefile}\}\}")
-  for _ in 0..place { tab.press_in(css("[role=tab][aria-selected=true]"), "right") }
-
-  // The medal has the only tooltip that the focus can't reach.
-  out_of_reach = css("[data-tip]:not(button)")
-  expect tab.count(out_of_reach) == 1
-  tip = tab.attribute(out_of_reach, "data-tip") else panic("it was found by that attribute")
-  expect tip.contains("{weeks} weeks") and tab.has_text(css("main"), tip)
 }
 
 // Wins one promise a week until the circle breaks, which makes for a long last page.

@@ -1,7 +1,7 @@
 // The homemade quarrels that have a move or a medal, to reopen.
 import ./game
+import ./medal { Medal, MedalIcon }
 import ./quarrels { Quarrel }
-import ./shelf { Medal, medal_title }
 import ./wheel_face { TangleWheel }
 
 pub view Collection() {
@@ -30,9 +30,10 @@ view Entry(quarrel: Quarrel) {
     <span class="facts">
       <b>"Par: {@par} weeks"</b>
       if game.best_weeks(quarrel) is some(weeks) {
+        medal = Medal { weeks, par: @par }
         <span class="result">
-          <span aria-hidden="true"><Medal weeks={weeks} is_par={weeks == @par}/></span>
-          {medal_title(weeks, weeks == @par)}
+          <span aria-hidden="true"><MedalIcon medal={medal}/></span>
+          {medal.title()}
         </span>
       }
       <small>{quarrel.key()}</small>

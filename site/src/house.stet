@@ -46,8 +46,8 @@ pub view House(who: Neighbor, conduct: Conduct, has_promised: Bool, answer: Answ
   </svg>
 }
 
-// The answer is that of the last knock, if it was at this door. Whoever promises looks sheepish then,
-// and for the rest of the week.
+// The answer is that of the last knock, if it was at this door. Whoever promises looks sheepish
+// then, and for the rest of the week.
 table expression(answer: Answer?, conduct: Conduct, has_promised: Bool) -> Mood {
   _                      | :kind | _    => :happy
   some(:rejects)         | _     | _    => :furious

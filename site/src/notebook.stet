@@ -5,8 +5,8 @@ import ./epilogue { Moral, headline }
 import ./game
 import ./hint { hint, next_steps }
 import ./icon_button { IconButton }
+import ./medal { Medal }
 import ./screen
-import ./shelf { medal_title }
 import ./starting_over { start_over }
 import ./turning
 
@@ -24,7 +24,8 @@ pub view Notebook() {
     </header>
     <p class="advice"><Advice/></p>
     if game.best_weeks(game.quarrel) is some(weeks) {
-      <small>"Your medal: {medal_title(weeks, weeks == game.par)}"</small>
+      medal = Medal { weeks, par: game.par }
+      <small>"Your medal: {medal.title()}"</small>
     }
     <div class="actions">
       if game.ending is none {

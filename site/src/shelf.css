@@ -13,10 +13,6 @@
 
 .shelf :global([role="tab"][aria-selected="true"]) { background: var(--ink); color: var(--page-white); }
 
-.medal { display: inline-flex; }
-.medal :global(svg) { fill: #f2587a; }
-.perfect :global(svg) { fill: var(--yellow); }
-
 @media (width < 1280px) {
   .shelf { gap: 0; }
   .shelf :global([role="tab"]) { gap: 3px; padding-inline: 7px; font-size: 0.82rem; }

@@ -1,7 +1,7 @@
 // The row of quarrels, each marked with the best that's been done with it.
-import icons { Icon }
 import widgets/tabs
 import ./game
+import ./medal { Medal, MedalIcon }
 import ./quarrels { Quarrel, the_four }
 import ./screen
 
@@ -28,7 +28,7 @@ pub view Shelf() {
       view label(place) {
         if place == your_own { "Your Own" } else { "{place + 1}. {the_four[place].title}" }
         if quarrel_at(place) is some(quarrel) and game.best_weeks(quarrel) is some(weeks) {
-          <Medal weeks={weeks} is_par={weeks == quarrel.par()}/>
+          <MedalIcon medal={Medal { weeks, par: quarrel.par() }}/>
         }
       }
     </tabs.Tabs>
@@ -37,16 +37,4 @@ pub view Shelf() {
 
 fn quarrel_at(place: Int) -> Quarrel? {
   if place == your_own { game.last_homemade } else { the_four[place] }
-}
-
-pub fn medal_title(weeks: Int, is_par: Bool) -> Text {
-  if is_par { "Kind in a perfect {weeks} weeks" } else { "Kind in {weeks} weeks" }
-}
-
-pub view Medal(weeks: Int, is_par: Bool) {
-  live title = medal_title(weeks, is_par)
-
-  <span class="medal" class.perfect={is_par} role="img" aria-label={@title} data-tip={@title}>
-    <Icon name={if is_par { icons.star } else { icons.heart }}/>
-  </span>
 }

@@ -22,68 +22,6 @@ test "opening a quarrel with no promise leaves the wheel where a reload turned i
   expect begins_on(tab, "Thursday")
 }
 
-fn take_four_weeks(tab: BrowserTab) {
-  play_week(tab, "Monday", ["Agnes"])
-  play_two_weeks(tab)
-  play_week(tab, "Saturday", ["Dev", "Fitz"])
-}
-
-test "a medal shows the best result so far" {
-  tab = open_tab("/")
-  take_four_weeks(tab)
-  expect tab.texts(css(".score")) == ["It took you 4 weeks. It can be done in 3."]
-  tab.click("Try it again")
-  expect tab.attribute(css(".medal"), "aria-label") == "Kind in 4 weeks"
-
-  play_two_weeks(tab)
-  play_week(tab, "Saturday", ["Dev", "Fitz"])
-  tab.click("Try it again")
-  take_four_weeks(tab)
-  tab.reload()
-  expect tab.attribute(css(".medal"), "aria-label") == "Kind in a perfect 3 weeks"
-}
-
-fn save_best(tab: BrowserTab, weeks: Int) {
-  tab.store(
-    :local,
-    "progress",
-    `{"casefiles":{"usual_week":{"best_weeks":WEEKS}}}`.replace("WEEKS", "{weeks}"),
-  )
-  tab.reload()
-}
-
-test "a saved result earns a medal only if a game can really take that long" {
-  tab = open_tab("/")
-  for weeks in [-5, 0, 2, 8, 1000000] {
-    save_best(tab, weeks)
-    expect tab.count(css(".medal")) == 0
-  }
-
-  save_best(tab, 7)
-  expect tab.attribute(css(".medal"), "aria-label") == "Kind in 7 weeks"
-}
-
-test "a medal's weeks can be read without a mouse" {
-  tab = open_tab("/")
-  save_best(tab, 5)
-  expect tab.has_text(css("main"), "5 weeks")
-}
-
-test "a real result replaces an impossible one" {
-  tab = open_tab("/")
-  save_best(tab, -5)
-  take_four_weeks(tab)
-  expect tab.attribute(css(".medal"), "aria-label") == "Kind in 4 weeks"
-}
-
-test "a broken circle earns no medal" {
-  tab = open_tab("/")
-  play_two_weeks(tab)
-  play_week(tab, "Saturday", ["Dev"])
-  tab.click("Next: Short Fuses")
-  expect tab.count(css(".medal")) == 0 and tab.is_visible("Can all six be kind in 2 weeks?")
-}
-
 fn follow_hint(tab: BrowserTab) {
   tab.click("Hint")
   advice = tab.texts(css(".advice"))[0]

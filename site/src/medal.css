@@ -1,0 +1,3 @@
+.medal { display: inline-flex; }
+.medal :global(svg) { fill: #f2587a; }
+.perfect :global(svg) { fill: var(--yellow); }
