@@ -75,7 +75,8 @@ pub fn Telling.scenes(self) -> List<Scene> {
     }
   }
 
-  // Nobody is shown attacking after they were harmed, or shown badly for being kind.
+  // Nobody is shown attacking after they were harmed, or shown badly for being kind. The exact
+  // claim below says nothing unless `is_worst_harm` finds a harm, and these two don't rely on that.
   claim every i in 0..6 {
     every j in 0..i {
       if harms(result[j].deed, result[i].deed.doer) { result[i].reading() != :attack }
