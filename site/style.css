@@ -1,5 +1,27 @@
 @import "stet/look";
 
+/*
+This file has the colors, the type and the buttons. Each view's own styles are beside it in src/.
+
+The window's width picks one of four layouts. A query can't use a variable, so the sheets repeat
+these numbers. Each sheet has its queries last, from the widest window to the narrowest, by name.
+
+  wide     1280 and up    Two columns: the wheel and the notebook, then the comic and the street.
+  tight    1020 to 1279   The same, with a smaller title, tabs and notes, so that the header keeps
+                          to one row with five medals, and the narrow left column fits the window.
+  tablet   720 to 1019    One column, with the comic last, and the tabs on a row of their own.
+  phone    below 720      The same, with smaller gaps and type, and the comic two panels across.
+
+"Two columns" is wide and tight together, and "one column" is tablet and phone.
+
+There are two lesser limits. Below 1200, the street has smaller type, and in two columns so does the
+comic. That isn't 1280, since the right column still has room for the full size when the header and
+the left column have run out of it. Below 380, the tabs go two to a row.
+
+A week has to be in sight without scrolling, so the wheel gets the height that the rest leaves.
+`--header-room`, in app.css, says what has to follow when a part gets taller.
+*/
+
 @palette { color: #2b2233; gray: warm }
 
 :root {

@@ -38,34 +38,43 @@ h1 {
   rotate: -1.5deg;
 }
 
+/*
+`--header-room` is the height above the game or the editor: the page's padding, the header and the
+gap under it, as measured with a touch screen and five medals. The wheel and the editor's list are
+sized by it, so if the header gets taller, add as much here and they follow. If anything else in
+the wheel's column gets taller, add to `--others` in wheel.css.
+*/
+
+/* Two columns. */
+@media (width >= 1020px) {
+  main { --header-room: 66px; padding-block: 8px 6px; }
+  main :global([role="tabpanel"]) { margin-top: 8px; }
+  .spread { row-gap: 6px; }
+  .tools { margin-top: 3px; }
+}
+
+/* Tight. With a medal on every tab, the header still takes one row. */
+@media (1020px <= width < 1280px) {
+  header { column-gap: 6px; }
+  h1 { padding-inline: 8px; font-size: 1.25rem; }
+  .tools { margin-bottom: 6px; }
+  .premise { margin-bottom: 4px; font-size: 0.95rem; }
+}
+
+/* One column. All that a week takes is on one screen, and the comic comes straight after it. */
 @media (width < 1020px) {
+  main { --header-room: 126px; }
   .spread { display: flex; flex-direction: column; }
   .desk { display: contents; }
   .tools, .premise { margin-bottom: 0; }
-
-  /* All that a week takes is on one screen, and the comic comes straight after it. */
   .strip { order: 1; }
 }
 
+/* Phone. */
 @media (width < 720px) {
   main { padding-top: 8px; }
   main :global([role="tabpanel"]) { margin-top: 6px; }
   header { row-gap: 4px; }
   .spread { gap: 4px; }
   .premise { font-size: 0.95rem; }
-}
-
-@media (width >= 1020px) {
-  main { padding-block: 8px 6px; }
-  main :global([role="tabpanel"]) { margin-top: 8px; }
-  .spread { row-gap: 6px; }
-  .tools { margin-top: 3px; }
-}
-
-@media (1020px <= width < 1280px) {
-  /* With a medal on every tab, the header still takes one row. */
-  header { column-gap: 6px; }
-  h1 { padding-inline: 8px; font-size: 1.25rem; }
-  .tools { margin-bottom: 6px; }
-  .premise { margin-bottom: 4px; font-size: 0.95rem; }
 }

@@ -12,13 +12,13 @@
 
 p { margin: 0; font: 0.98rem/1.15 var(--font-story); text-align: center; text-wrap: balance; }
 
-/* There's room for five names on three lines, so that turning moves nothing below. */
+/* Tight. There's room for five names on three lines, so that turning moves nothing below. */
 @media (1020px <= width < 1280px) {
   .blame { min-height: 3.7rem; padding-block: 1px; }
   p { font-size: 0.95rem; line-height: 1.1; }
 }
 
-/* In one column the wheel scrolls out of sight, so its buttons stay with the comic and the doors. */
+/* One column. The wheel scrolls out of sight, so its buttons stay with the comic and the doors. */
 @media (width < 1020px) {
   .blame { position: sticky; top: 0; z-index: 1; }
 }

@@ -24,12 +24,19 @@ li { margin: 0; padding: 4px; }
 .facts { display: grid; gap: 2px; line-height: 1.15; }
 .result { display: flex; align-items: center; gap: 4px; font-size: 0.8rem; white-space: normal; }
 
-/* Beside the editor, it runs to the foot of the window before it scrolls. */
+/* Two columns. Beside the editor, the list runs to the foot of the window before it scrolls. */
 @media (width >= 1020px) {
-  ul { --rest: 160px; max-height: max(22rem, 100svh - var(--rest)); }
-  :global(main:has(.message)) ul { --rest: 208px; }
+  ul {
+    --others: 94px; /* The two headings over the list, and the padding under it. */
+    --message-room: 0px;
+    max-height: max(22rem, 100svh - var(--header-room) - var(--message-room) - var(--others));
+  }
+
+  /* About the height of one message. */
+  :global(main:has(.message)) ul { --message-room: 48px; }
 }
 
+/* One column. The list goes under the editor. */
 @media (width < 1020px) {
   .collection { grid-column: 1 / -1; margin-top: 8px; }
 }

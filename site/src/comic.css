@@ -25,9 +25,12 @@
   animation: appear 0.35s;
 }
 
+/* It keeps room for the longest caption's lines, so that turning the wheel moves nothing below. */
 .caption {
+  --lines: 3;
+  --edges: 12px; /* The padding and the border. */
   flex: 1;
-  min-height: calc(3lh + 12px);
+  min-height: calc(var(--lines) * 1lh + var(--edges));
   margin: 0;
   padding: 5px 9px;
   border-bottom: 2px solid var(--ink);
@@ -86,31 +89,34 @@ q::before {
   animation: stamp 0.3s ease-out;
 }
 
+/* All but a phone. The panels go three across. */
 @media (width >= 720px) {
   .panel:nth-child(3n + 2) { --column: 1; }
   .panel:nth-child(3n) { --column: 2; }
   .panel:nth-child(n + 4) { --row: 1; }
 }
 
-/* The doors are under the comic, so every panel keeps room for the longest caption. */
+/* Two columns. The comic is shorter, since the doors have to be in sight under it. */
 @media (width >= 1020px) {
   .comic { --gutter: 8px; }
-  .caption { min-height: calc(3lh + 9px); padding-block: 3px; }
+  .caption { --edges: 9px; padding-block: 3px; }
   .punchline { height: 2.35rem; }
 }
 
+/* Two columns, below 1200. Smaller type keeps the longest caption to its three lines. */
+@media (1020px <= width < 1200px) {
+  .caption { font-size: 0.88rem; }
+  .stamp { font-size: 0.72rem; }
+}
+
+/* Phone. The panels go two across. */
 @media (width < 720px) {
   .comic { --gutter: 8px; grid-template: repeat(3, 1fr) / repeat(2, minmax(0, 1fr)); }
   .panel:nth-child(2n) { --column: 1; }
   .panel:nth-child(n + 3) { --row: 1; }
   .panel:nth-child(n + 5) { --row: 2; }
-  .caption { min-height: calc(4lh + 12px); padding-inline: 6px; font-size: 0.85rem; }
+  .caption { --lines: 4; padding-inline: 6px; font-size: 0.85rem; }
   .punchline { flex-direction: column; gap: 2px; height: 4rem; padding-inline: 5px; }
   q { align-self: start; font-size: 0.72rem; }
   .stamp { align-self: end; font-size: 0.7rem; }
-}
-
-@media (1020px <= width < 1200px) {
-  .caption { font-size: 0.88rem; }
-  .stamp { font-size: 0.72rem; }
 }

@@ -39,15 +39,17 @@ select { width: 100%; min-width: 0; border: 2px solid var(--ink); color: var(--i
 
 footer { display: grid; grid-template-columns: 2fr 1fr; gap: 10px; margin-top: 6px; }
 
-/* A long list doesn't push the controls down. */
+/* Two columns. A long list doesn't push the controls down. */
 @media (width >= 1020px) {
   .editor { align-items: start; }
 }
 
+/* One column. The preview stays beside the controls, except on a phone. */
 @media (width < 1020px) {
   .editor { grid-template-columns: minmax(0, 6fr) minmax(22rem, 7fr); }
 }
 
+/* Phone. */
 @media (width < 720px) {
   .editor { grid-template-columns: minmax(0, 1fr); padding-inline: 10px; }
   .preview :global(.tangle) { max-width: 220px; }

@@ -30,13 +30,14 @@ small { color: inherit; font-size: 0.8rem; line-height: 0.9rem; }
   text-wrap: balance;
 }
 
-@media (width < 720px), (1020px <= width < 1280px) {
+/* Tight. There's room for the longest advice, so that the buttons stay where they are. */
+@media (1020px <= width < 1280px) {
+  .advice { min-height: 4lh; }
+}
+
+/* Tight, and phone. */
+@media (1020px <= width < 1280px), (width < 720px) {
   p { font-size: 0.95rem; line-height: 1.2; }
   .notebook { gap: 3px; padding: 3px 10px 8px; }
   .actions { margin-top: 2px; }
-}
-
-/* There's room for the longest advice, so that the buttons stay where they are. */
-@media (1020px <= width < 1280px) {
-  .advice { min-height: 4lh; }
 }

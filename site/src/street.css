@@ -32,20 +32,24 @@
 .door-4 { --door: 4; }
 .door-5 { --door: 5; }
 
-/* The words on a door are sized by the street's width, so that the longest fit. */
 .doors { container-type: inline-size; display: grid; grid-template-columns: repeat(6, minmax(0, 1fr)); }
 .door { display: block; padding: 0; border-radius: 0; background: none; cursor: pointer; }
 .door :global(.house) { display: block; width: 100%; height: auto; transition: scale 0.15s; }
 .door:hover :global(.house) { scale: 1.04; }
 
+/*
+A door is a sixth of the street, or 16.67cqw. The longest words on it, "Agnes cruel → petty", are
+about 10 ems wide, so they fit at up to 1.58cqw, with half an em to spare.
+*/
 .plate {
+  --size: 0.88rem;
   position: relative;
   display: flex;
   justify-content: center;
   padding: 3px 0;
   border-top: var(--outline);
   background: #e3d5b5;
-  font-size: min(0.88rem, 1.58cqw);
+  font-size: min(var(--size), 1.58cqw);
   line-height: 1.26rem;
   white-space: nowrap;
 }
@@ -53,17 +57,20 @@
 .habit { padding: 0 4px; border-radius: 4px; }
 .promised { margin-left: 3px; background: var(--yellow); }
 
+/* Below 1200. There's room for a reply of two lines, so that the doors stay under a finger. */
 @media (width < 1200px) {
-  .plate { font-size: min(0.72rem, 1.58cqw); line-height: 1.05rem; }
+  .plate { --size: 0.72rem; line-height: 1.05rem; }
   .talk { min-height: 3.4rem; }
   .talk .speech { padding-block: 2px; font-size: 0.95rem; line-height: 1.2; }
 }
 
-/* There's room for the longest reply, so that the doors stay under a finger. */
+/* Phone. A reply may take three lines, and the habit goes under the name. */
 @media (width < 720px) {
   .talk { min-height: 4.2rem; }
   .talk .speech { padding-inline: 10px; font-size: 0.86rem; }
   .speech::after { margin-left: -8px; }
   .plate { flex-direction: column; align-items: center; font-size: 0.72rem; line-height: 1.2; }
+
+  /* "cruel → petty" is about 6 ems wide, so it fills the door at 2.74cqw. */
   .habit { margin: 0; padding: 0 1px; font-size: min(0.68rem, 2.74cqw); }
 }

@@ -26,13 +26,30 @@
   white-space: normal;
 }
 
-/* In a short window the wheel gives way, so that the notebook's buttons stay in sight. */
+/*
+In a short window the wheel gives way, so that the notebook's buttons stay in sight. Its size is the
+window's height, less the header's room (see app.css) and `--others`, which is all else in its
+column. That was measured with a touch screen and the longest advice, and has a few pixels to spare.
+*/
+
+/* Two columns. */
 @media (width >= 1020px) {
-  .dial { --rest: 440px; width: clamp(180px, 100svh - var(--rest), 100%); }
-  :global(main:has(.message)) .dial { --rest: 485px; }
+  .dial {
+    --others: 374px; /* The tools, the premise, the blame, the notebook and the page's padding. */
+    --message-room: 0px;
+    width: clamp(180px, 100svh - var(--header-room) - var(--message-room) - var(--others), 100%);
+  }
+
+  /* About the height of one message. */
+  :global(main:has(.message)) .dial { --message-room: 45px; }
 }
 
+/* One column. The page scrolls anyway, so the wheel doesn't give way to a message. */
 @media (width < 1020px) {
-  .dial { width: clamp(230px, 100svh - 595px, min(84%, 380px)); }
+  .dial {
+    --others: 469px; /* On a phone, the tools, the premise, the blame, the street and the notebook. */
+    width: clamp(230px, 100svh - var(--header-room) - var(--others), min(84%, 380px));
+  }
+
   .back { padding-block: 7px; }
 }
