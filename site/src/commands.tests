@@ -1,5 +1,5 @@
 import test_tabs { BrowserTab, css, open_tab }
-import ./playing { begins_on, habits, press_keys }
+import ./playing { begins_on, habits, press_keys, stored_save }
 
 with test_tabs
 
@@ -44,7 +44,7 @@ test "holding a key is the same as pressing it once, except for the arrows" {
     presses = if key == "left" or key == "right" { 1 + repeats } else { 1 }
     for _ in 0..presses { pressed.press(key) }
     expect held.screen() == pressed.screen()
-    expect held.stored(:local, "progress") == pressed.stored(:local, "progress")
+    expect stored_save(held) == stored_save(pressed)
   }
 }
 

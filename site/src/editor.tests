@@ -1,5 +1,5 @@
 import test_tabs { BrowserTab, css, open_tab }
-import ./playing { fill_in, habits, open_title, open_your_own, press_keys }
+import ./playing { fill_in, habits, open_title, open_your_own, press_keys, stored_save }
 
 with test_tabs
 
@@ -56,14 +56,14 @@ test "the editor's keys never play the game, and Cancel changes nothing" {
   tab = open_tab("/")
   press_keys(tab, "a w right b")
   tab.click("Hint")
-  before = (tab.screen(), tab.stored(:local, "progress"))
+  before = (tab.screen(), stored_save(tab))
   tab.click(each("Your Own", "New quarrel"))
   expect open_title(tab) == "Your Own"
   press_keys(tab, "c e w u u")
   fill_in(tab, "baaaaa")
   for key in "left right a b c d e f w u".words() { tab.press_in("Dev’s target", key) }
   if each(false, true) { tab.press("escape") } else { tab.click("Cancel") }
-  expect (tab.screen(), tab.stored(:local, "progress")) == before
+  expect (tab.screen(), stored_save(tab)) == before
 }
 
 test "a quarrel can be tangled and played by keys alone" {

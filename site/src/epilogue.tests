@@ -1,5 +1,5 @@
 import test_tabs { css, open_tab, wait }
-import ./playing { knock, open_title, play_two_weeks, play_week, press_keys, turn_to }
+import ./playing { knock, open_title, play_two_weeks, play_week, press_keys, stored_save, turn_to }
 
 with test_tabs
 
@@ -99,10 +99,10 @@ test "Try it again asks before it wipes a broken circle, but not a kind one" {
 test "declining to try a broken circle again changes nothing, and accepting starts over" {
   tab = open_tab("/")
   press_keys(tab, "a b e w left f b c w d w")
-  before = (tab.screen(), tab.stored(:local, "progress"))
+  before = (tab.screen(), stored_save(tab))
   tab.click("Try it again")
   if each(false, true) { tab.press("escape") } else { tab.click("Cancel") }
-  expect (tab.screen(), tab.stored(:local, "progress")) == before
+  expect (tab.screen(), stored_save(tab)) == before
 
   tab.click("Try it again")
   tab.click("Back to week 1")
@@ -116,11 +116,11 @@ test "once the circle is kind, a knock gets small talk, and W only opens the las
   press_keys(tab, "a b e w right right right d f b w f c w")
   tab.click("See the street")
   expect tab.is_disabled("Hint")
-  saved = tab.stored(:local, "progress")
+  saved = stored_save(tab)
   tab.press("e")
   expect tab.texts(css(".speech")) == ["Edie: That was my angry period. I’ve moved on."]
   tab.press("w")
-  expect tab.count(css(".epilogue li")) == 3 and tab.stored(:local, "progress") == saved
+  expect tab.count(css(".epilogue li")) == 3 and stored_save(tab) == saved
 }
 
 test "The Long Grudge's last page leads to the homemade quarrel that was last open" {

@@ -1,7 +1,6 @@
-import json
-import test_tabs { BrowserTab, css, open_tab }
+import test_tabs { css, open_tab }
 import ./casefile { Casefile, Move }
-import ./playing { begins_on, habits, play_week }
+import ./playing { begins_on, confirm_start_over, habits, open_with, play_week, put_save, save_of }
 
 with test_tabs
 
@@ -32,8 +31,7 @@ test "starting over asks first" {
   tab.click("Start over")
   tab.click("Cancel")
   expect tab.is_visible("Week 2")
-  tab.click("Start over")
-  tab.click("Back to week 1")
+  confirm_start_over(tab)
   expect tab.is_visible("Week 1") and habits(tab).starts_with("petty")
 }
 
@@ -48,18 +46,12 @@ test "two tabs share one mediation, and can't tell two versions in a week" {
   expect habits(first) == "petty, cruel, petty, petty → kind, petty, cruel → petty"
 }
 
-fn save_moves(tab: BrowserTab, take moves: List<Move>) {
-  forged = json.encode(Casefile { moves })
-  tab.store(:local, "progress", `{"casefiles":{"usual_week":FILE}}`.replace("FILE", forged))
-  tab.reload()
-}
-
 test "saved moves that break the rules change nobody" {
-  tab = open_tab("/")
-  save_moves(tab, [:knock(:agnes, :cleo), :knock(:agnes, :agnes), :knock(:dev, :dev), :end_week])
+  moves: List<Move> = [:knock(:agnes, :cleo), :knock(:agnes, :agnes), :knock(:dev, :dev), :end_week]
+  tab = open_with(save_of(:usual_week, Casefile { moves }))
   expect habits(tab) == "kind, cruel, petty, petty, petty, cruel"
 
-  tab.store(:local, "progress", "nonsense")
+  put_save(tab, "nonsense")
   tab.reload()
   expect tab.is_visible("Week 1")
 }
@@ -72,8 +64,8 @@ test "the game goes on in a browser that can't save" {
 }
 
 test "Undo skips saved moves that came to nothing" {
-  tab = open_tab("/")
-  save_moves(tab, [:end_week, :knock(:agnes, :agnes), :knock(:agnes, :cleo), :knock(:dev, :dev)])
+  moves: List<Move> = [:end_week, :knock(:agnes, :agnes), :knock(:agnes, :cleo), :knock(:dev, :dev)]
+  tab = open_with(save_of(:usual_week, Casefile { moves }))
   tab.click("Undo")
   expect habits(tab) == "petty, cruel, petty, petty, petty, cruel" and tab.is_disabled("Undo")
 }

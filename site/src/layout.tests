@@ -2,7 +2,7 @@
 import random
 import test_tabs { BrowserTab, css, open_blank_tab, role, wait }
 import ./model { Tangle, pars }
-import ./playing { open_with, press_keys }
+import ./playing { open_with, press_keys, put_save, titles }
 import ./readback { named_in }
 
 with test_tabs
@@ -15,7 +15,7 @@ fn open_window(width: Int, height: Int, pointer: Pointer, saved: Str? = none) ->
   if pointer == :finger { tab.add_touch_screen() }
   tab.set_reduced_motion(true)
   tab.resize(width, height)
-  if saved is some(text) { tab.store(:local, "progress", text) }
+  if saved is some(text) { put_save(tab, text) }
   tab.visit("/")
   tab
 }
@@ -150,8 +150,8 @@ test "turning moves no door or button in the four quarrels, and the habits stay 
   set_time_limit(120s)
   (width, height, pointer) = each((1366, 768, Pointer.mouse), (1024, 700, Pointer.finger))
   tab = open_window(width, height, pointer)
-  for title in ["1. The Usual Week", "2. Short Fuses", "4. The Long Grudge", "3. Bad Blood"] {
-    tab.click(title)
+  for place in [0, 1, 3, 2] {
+    tab.click(titles[place])
     before = tab.bounding_boxes(css("button"))
     for _ in 0..6 {
       tab.press("right")

@@ -1,5 +1,8 @@
-import test_tabs { BrowserTab, css, open_blank_tab, open_tab, wait }
-import ./playing { begins_on, fill_in, open_title, open_your_own, press_keys, shows_loss, turn_to }
+import test_tabs { BrowserTab, css, open_tab, wait }
+import ./playing {
+  begins_on, fill_in, open_title, open_with, open_your_own, press_keys, shows_loss, stored_damage,
+  stored_save, titles, turn_to,
+}
 
 with test_tabs
 
@@ -60,10 +63,9 @@ test "the link to select doesn't come back after the editor" with Copier = Locke
   expect tab.texts(css("#habit-agnes")) == ["petty → kind"]
 }
 
-type Place = Int where 0 <= it <= 1
+// Two tabs are enough, and a detour then often opens the quarrel that's already open.
+type Place = Int where it == 0 or it == 2
 type Detour = dismiss | open(Place) | open_elsewhere(Place) | cancel_editor | play_editor
-
-const titles: List<Text> = ["1. The Usual Week", "3. Bad Blood"]
 
 test "the link to select is up only from a refused copy until its quarrel is left" (
   rounds: [(Bool, Detour); 4],
@@ -109,10 +111,10 @@ test "a link is followed once, so a reload stays where the player has gone since
 test "a link that can't be played changes nothing, and says so until that's dismissed" {
   tab = open_tab("/")
   press_keys(tab, "a b e w")
-  saved = tab.stored(:local, "progress")
+  saved = stored_save(tab)
   for letters in ["bcdefa", "aaaaaa", "baaaa", "baaaag", "", "%ff%00aaaa", "bad_blood"] {
     tab.visit("/?quarrel={letters}")
-    expect shows_unplayable(tab) and tab.stored(:local, "progress") == saved
+    expect shows_unplayable(tab) and stored_save(tab) == saved
     expect open_title(tab) == "1. The Usual Week" and tab.is_visible("Week 2")
   }
 
@@ -129,11 +131,9 @@ test "a link that can't be played changes nothing, and says so until that's dism
 
 test "a link keeps what can be read of a damaged save, and still tells of the loss" {
   damaged = `{"quarrel":{"homemade":"bcdefa"},"casefiles":{"baaaaa":{"moves":[{"knock":["agnes","cleo"]},"end_week",7],"best_weeks":3}}}`
-  tab = open_blank_tab()
-  tab.store(:local, "progress", damaged)
-  tab.visit("/?quarrel=baaaaa")
+  tab = open_with(damaged, address: "/?quarrel=baaaaa")
   expect tab.is_visible("Week 2") and tab.is_visible("Your medal: Kind in 3 weeks")
-  expect shows_loss(tab) and tab.stored(:local, "progress.unread") == damaged
+  expect shows_loss(tab) and stored_damage(tab) == damaged
 }
 
 test "the notebook warns that two will be left, and the last page names both" {

@@ -1,7 +1,6 @@
-import json
 import test_tabs { BrowserTab, css, open_tab }
 import ./casefile { Casefile }
-import ./playing { play_two_weeks, play_week }
+import ./playing { open_next, open_with, play_two_weeks, play_week, put_save, save_of }
 import ./quarrels { the_four }
 
 with test_tabs
@@ -35,36 +34,24 @@ test "a broken circle earns no medal" {
   expect tab.count(css(".medal")) == 0 and tab.is_visible("Can all six be kind in 2 weeks?")
 }
 
-fn save_best(tab: BrowserTab, weeks: Int) {
-  tab.store(
-    :local,
-    "progress",
-    `{"casefiles":{"usual_week":{"best_weeks":WEEKS}}}`.replace("WEEKS", "{weeks}"),
-  )
-  tab.reload()
-}
-
 test "a saved result earns a medal only if a game can really take that long" {
-  tab = open_tab("/")
-  for weeks in [-5, 0, 2, 8, 1000000] {
-    save_best(tab, weeks)
+  weeks = each(-5, 0, 2, 7, 8, 1000000)
+  tab = open_with(save_of(:usual_week, Casefile { best_weeks: weeks }))
+  if weeks == 7 {
+    expect tab.attribute(css(".medal"), "aria-label") == "Kind in 7 weeks"
+  } else {
     expect tab.count(css(".medal")) == 0
   }
-
-  save_best(tab, 7)
-  expect tab.attribute(css(".medal"), "aria-label") == "Kind in 7 weeks"
 }
 
 test "a real result replaces an impossible one" {
-  tab = open_tab("/")
-  save_best(tab, -5)
+  tab = open_with(save_of(:usual_week, Casefile { best_weeks: -5 }))
   take_four_weeks(tab)
   expect tab.attribute(css(".medal"), "aria-label") == "Kind in 4 weeks"
 }
 
 test "a medal's weeks can be read without a mouse" {
-  tab = open_tab("/")
-  save_best(tab, 5)
+  tab = open_with(save_of(:usual_week, Casefile { best_weeks: 5 }))
   expect tab.has_text(css("main"), "5 weeks")
 }
 
@@ -73,9 +60,8 @@ test "whatever a tooltip says is on a button, or is written out for the keyboard
   quarrel = the_four[place]
   weeks = quarrel.par() + each(0, 2)
   tab = open_tab("/")
-  casefile = json.encode(Casefile { best_weeks: weeks })
-  tab.store(:local, "progress", "\{\"casefiles\":\{\"{quarrel.key()}\":{casefile}\}\}")
-  for _ in 0..place { tab.press_in(css("[role=tab][aria-selected=true]"), "right") }
+  put_save(tab, save_of(quarrel, Casefile { best_weeks: weeks }))
+  for _ in 0..place { open_next(tab) }
 
   // The medal has the only tooltip that the focus can't reach.
   out_of_reach = css("[data-tip]:not(button)")

@@ -1,5 +1,5 @@
 import test_tabs { css, open_tab }
-import ./playing { knock, play_two_weeks, play_week, press_keys }
+import ./playing { confirm_start_over, knock, play_two_weeks, play_week, press_keys }
 
 with test_tabs
 
@@ -49,7 +49,7 @@ test "the hint stays through starting over, and goes when another quarrel opens"
   tab.press("a")
   tab.click("Hint")
   expect tab.texts(css(".advice")) == ["Hint: Call on Boris and Edie. You can be done in week 3."]
-  for button in ["Start over", "Back to week 1"] { tab.click(button) }
+  confirm_start_over(tab)
   expect tab.texts(css(".advice"))
     == ["Hint: Begin with Agnes, and call on Agnes, Boris and Edie. You can be done in week 3."]
   for title in ["2. Short Fuses", "1. The Usual Week"] {

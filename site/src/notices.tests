@@ -1,5 +1,5 @@
 import test_tabs { css, open_tab, wait }
-import ./playing { habits, open_with, press_keys, shows_loss }
+import ./playing { habits, open_with, press_keys, put_save, shows_loss, stored_damage }
 
 with test_tabs
 
@@ -27,7 +27,7 @@ test "the message stays while moves can't be saved" {
   expect shows_loss(tab)
   tab.set_storage_full(false)
   tab.press("e")
-  expect not shows_loss(tab) and tab.stored(:local, "progress.unread") == damaged
+  expect not shows_loss(tab) and stored_damage(tab) == damaged
 }
 
 test "a message that's dismissed doesn't come back, and nothing more is lost" {
@@ -36,7 +36,7 @@ test "a message that's dismissed doesn't come back, and nothing more is lost" {
   expect not shows_loss(tab)
   tab.reload()
   expect not shows_loss(tab) and habits(tab) == promised and tab.count(css(".medal")) == 1
-  expect tab.stored(:local, "progress.unread") == damaged
+  expect stored_damage(tab) == damaged
 }
 
 test "dismissing the message keeps the moves that couldn't be saved" {
@@ -54,7 +54,7 @@ test "dismissing the message keeps the moves that couldn't be saved" {
 test "dismissing the message spares what another tab has only just saved" {
   tab = open_with(damaged)
   newest = `{"casefiles":{"usual_week":{"best_weeks":3},"short_fuses":{"best_weeks":2}}}`
-  tab.store(:local, "progress", each(newest, newest.replace("3", "3,\"moves\":7")), is_heard: false)
+  put_save(tab, each(newest, newest.replace("3", "3,\"moves\":7")), is_heard: false)
   tab.click("OK")
   tab.reload()
   expect tab.count(css(".medal")) == 2
@@ -63,7 +63,7 @@ test "dismissing the message spares what another tab has only just saved" {
 test "damage that comes while the page is open is told too, and another tab's move ends that" {
   tab = open_tab("/")
   is_heard = each(true, false)
-  tab.store(:local, "progress", damaged, is_heard: is_heard)
+  put_save(tab, damaged, is_heard: is_heard)
   if not is_heard { tab.press("b") }
   expect shows_loss(tab) and habits(tab) == promised and tab.count(css(".medal")) == 1
 
@@ -74,7 +74,7 @@ test "damage that comes while the page is open is told too, and another tab's mo
 
 test "damage is told even if what's left is the game that's on the screen" {
   tab = open_tab("/")
-  tab.store(:local, "progress", each(`{"quarrel":"a_fifth"}`, "nonsense"))
+  put_save(tab, each(`{"quarrel":"a_fifth"}`, "nonsense"))
   expect shows_loss(tab)
 }
 

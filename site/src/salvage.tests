@@ -1,18 +1,18 @@
 // A save that's damaged keeps all that can be read.
 import test_tabs { BrowserTab, css }
-import ./playing { habits, open_with, shows_loss }
+import ./playing {
+  confirm_start_over, habits, open_next, open_title, open_with, shows_loss, stored_damage,
+}
 import ./quarrels { the_four }
 
 const misspelled = `{"quarrel":"short_fuses","casefiles":{"usual_week":{"moves":[],"best_weeks":3},"short_fuses":{"moves":[{"knock":["agnes","boris"]},"end_week",{"knock":["agnes","borris"]},{"knock":["agnes","agnes"]}],"best_weeks":2},"bad_blood":{"moves":[{"knock":["boris","cleo"]},"end_week"],"best_weeks":"eight"}}}`
-
-fn open_quarrel(tab: BrowserTab) -> Text { tab.texts(css("[role=tab][aria-selected=true]"))[0] }
 
 fn starred(tab: BrowserTab) -> List<Text> { tab.texts(css("[role=tab]:has(.medal.perfect)")) }
 
 test "a misspelled move and an unreadable medal cost only themselves" with test_tabs {
   tab = open_with(misspelled)
   expect starred(tab) == ["1. The Usual Week", "2. Short Fuses"] and shows_loss(tab)
-  expect open_quarrel(tab) == "2. Short Fuses" and tab.is_visible("Week 2")
+  expect open_title(tab) == "2. Short Fuses" and tab.is_visible("Week 2")
   expect habits(tab) == "petty, petty, petty, cruel, cruel, petty"
 
   tab.press("a")
@@ -21,22 +21,22 @@ test "a misspelled move and an unreadable medal cost only themselves" with test_
   expect starred(tab) == ["1. The Usual Week", "2. Short Fuses"] and not shows_loss(tab)
   tab.click("3. Bad Blood")
   expect tab.is_visible("Week 2") and tab.count(css(".medal")) == 2
-  expect tab.stored(:local, "progress.unread") == misspelled
+  expect stored_damage(tab) == misspelled
 }
 
 test "an unknown quarrel opens the first one, with its star" with test_tabs {
   tab = open_with(`{"quarrel":"a_fifth","casefiles":{"usual_week":{"best_weeks":3}}}`)
   expect starred(tab) == ["1. The Usual Week"] and shows_loss(tab)
-  expect open_quarrel(tab) == "1. The Usual Week" and tab.is_visible("Week 1")
+  expect open_title(tab) == "1. The Usual Week" and tab.is_visible("Week 1")
 }
 
 test "text that can't be read at all starts afresh, and says so" with test_tabs {
   cut_short = `{"quarrel":`
   tab = open_with(cut_short)
   expect tab.count(css(".medal")) == 0 and shows_loss(tab)
-  expect open_quarrel(tab) == "1. The Usual Week" and tab.is_visible("Week 1")
+  expect open_title(tab) == "1. The Usual Week" and tab.is_visible("Week 1")
   tab.press("a")
-  expect tab.stored(:local, "progress.unread") == cut_short
+  expect stored_damage(tab) == cut_short
 }
 
 // Each of these is JSON, and none is a quarrel, a casefile, a list of moves, a move or a medal.
@@ -172,10 +172,8 @@ fn take_step(tab: BrowserTab, step: Step) {
     :knock => tab.press("e")
     :end_week => tab.press("w")
     :undo => tab.press("u")
-    :start_over => if tab.is_enabled("Start over") {
-      for label in ["Start over", "Back to week 1"] { tab.click(label) }
-    }
-    :next_quarrel => tab.press_in(css("[role=tab][aria-selected=true]"), "right")
+    :start_over => if tab.is_enabled("Start over") { confirm_start_over(tab) }
+    :next_quarrel => open_next(tab)
     :reload => tab.reload()
   }
 }
@@ -204,5 +202,5 @@ test "whatever is done next, a damaged save plays as a sound one with the rest w
     expect shown(tab) == shown(reference)
   }
 
-  expect tab.stored(:local, "progress.unread") == save.damaged
+  expect stored_damage(tab) == save.damaged
 }

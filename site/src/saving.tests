@@ -1,9 +1,12 @@
 // Saved progress: what this tab last saw may not be what the browser holds.
 import json
-import test_tabs { BrowserTab, css, open_tab }
+import test_tabs { BrowserTab, open_tab }
 import ./casefile { Progress }
 import ./neighbors { Neighbor }
-import ./playing { habits, knock, open_title, open_with, play_week, press_keys }
+import ./playing {
+  confirm_start_over, habits, knock, open_next, open_title, open_with, play_week, press_keys,
+  put_save, stored_damage, stored_save,
+}
 import ./quarrels { Quarrel }
 
 with test_tabs
@@ -12,9 +15,9 @@ test "Undo spares a quarrel that another tab has only just opened" {
   tab = open_tab("/")
   knock(tab, "Agnes")
   newest = `{"quarrel":"bad_blood","casefiles":{"bad_blood":{"moves":[{"knock":["agnes","agnes"]},"end_week"]}}}`
-  tab.store(:local, "progress", newest, is_heard: false)
+  put_save(tab, newest, is_heard: false)
   tab.click("Undo")
-  expect tab.is_visible("Week 2") and tab.stored(:local, "progress") == newest
+  expect tab.is_visible("Week 2") and stored_save(tab) == newest
 }
 
 // Each game has a promise to keep and another to win at Edie's door, unless it's over.
@@ -55,7 +58,7 @@ fn make_press(tab: BrowserTab, press: Press) {
     :knock => knock(tab, "Edie")
     :end_week => tab.click("Let the week pass")
     :undo => tab.click("Undo")
-    :start_over => for label in ["Start over", "Back to week 1"] { tab.click(label) }
+    :start_over => confirm_start_over(tab)
     :try_again => for label in ["Read the last page", "Try it again"] { tab.click(label) }
   }
 }
@@ -69,9 +72,9 @@ test "a press changes the saved game exactly when that's the game on the screen"
 
   tab = open_with(json.encode(progress_at(shown)))
   saved = json.encode(progress_at(newest))
-  tab.store(:local, "progress", saved, is_heard: false)
+  put_save(tab, saved, is_heard: false)
   make_press(tab, press)
-  expect (tab.stored(:local, "progress") != saved) == (shown == newest)
+  expect (stored_save(tab) != saved) == (shown == newest)
 
   // Either way, the page now shows what's saved.
   now = habits(tab)
@@ -96,7 +99,7 @@ test "text that can't be read is set aside, and a new game can be played" {
   knock(tab, "Agnes")
   tab.reload()
   expect habits(tab) == "petty → kind, cruel, petty, petty, petty, cruel"
-  expect tab.stored(:local, "progress.unread") == unreadable
+  expect stored_damage(tab) == unreadable
 }
 
 // Players have text like this. Casefiles are kept under the quarrels' names, which the check of
@@ -118,7 +121,7 @@ test "a real save opens with each quarrel's game and medal" {
     ("cruel, cruel, petty, petty, petty, petty", "Kind in 8 weeks"),
   ] {
     expect habits(tab) == expected and tab.is_visible("Your medal: {medal}")
-    tab.press_in(css("[role=tab][aria-selected=true]"), "right")
+    open_next(tab)
     if open_title(tab) == "Your Own" { tab.press("right") }
   }
 }
@@ -128,6 +131,6 @@ test "progress is saved as exactly this text" {
   press_keys(tab, "a w")
   tab.visit("/?quarrel=baaaaa")
   tab.press("c")
-  expect tab.stored(:local, "progress")
+  expect stored_save(tab)
     == `{"quarrel":{"homemade":"baaaaa"},"casefiles":{"usual_week":{"moves":[{"knock":["agnes","agnes"]},"end_week"]},"baaaaa":{"moves":[{"knock":["agnes","cleo"]}]}},"recent":["baaaaa"]}`
 }

@@ -1,6 +1,7 @@
 // Plays generated sessions on the page, and on a plain model that shares no code with it.
 import test_tabs { BrowserTab, css, open_tab, role }
 import ./model { Aim, Model, Tangle, aimed, pars }
+import ./playing { confirm_start_over, stored_save, titles }
 import ./readback {
   expect_comic, expect_last_page, expect_page, expect_pictures, expect_reply, named_in, people,
 }
@@ -8,10 +9,6 @@ import ./readback {
 with test_tabs
 
 const keys: List<Text> = ["a", "b", "c", "d", "e", "f"]
-
-const shelf: List<Text> = [
-  "1. The Usual Week", "2. Short Fuses", "3. Bad Blood", "4. The Long Grudge", "Your Own",
-]
 
 type Turns = Int where 0 <= it <= 5
 type Door = Int where 0 <= it <= 5
@@ -31,9 +28,9 @@ data Round {
 }
 
 fn turn(tab: BrowserTab, edit model: Model, notches: Int) {
-  saved = tab.stored(:local, "progress")
+  saved = stored_save(tab)
   for _ in 0..notches { tab.press("right") }
-  expect tab.stored(:local, "progress") == saved
+  expect stored_save(tab) == saved
   model.turn(notches)
   expect_comic(tab, model)
 }
@@ -70,13 +67,12 @@ fn upset(tab: BrowserTab, edit model: Model, how: Upset) {
     }
     :start_over => {
       if not model.can_undo() { return }
-      tab.click("Start over")
-      tab.click("Back to week 1")
+      confirm_start_over(tab)
       model.start_over()
     }
     :open(issue) => {
       if issue == model.quarrel or issue == model.pars.size { return }
-      tab.click(css("[role=tab]", text: shelf[issue]))
+      tab.click(css("[role=tab]", text: titles[issue]))
       model.open(issue)
     }
     :turn_back => {

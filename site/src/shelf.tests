@@ -1,6 +1,6 @@
 import test_tabs { BrowserTab, css, open_tab }
 import ./neighbors { Neighbor }
-import ./playing { begins_on, habits, knock, open_title, play_two_weeks, play_week, turn_to }
+import ./playing { begins_on, habits, knock, open_title, play_week, titles, turn_to }
 
 with test_tabs
 
@@ -57,17 +57,13 @@ test "after a click on a quarrel's tab, an arrow turns the wheel" {
   expect open_title(tab) == "3. Bad Blood" and begins_on(tab, "Tuesday")
 }
 
-const titles: List<Text> = [
-  "1. The Usual Week", "2. Short Fuses", "3. Bad Blood", "4. The Long Grudge",
-]
-
 test "the arrows turn the wheel after a click or a tap on any tab, wherever the focus was" {
   set_time_limit(120s)
   (is_touch, was_among_tabs) = (each(false, true), each(false, true))
   tab = open_tab("/")
 
   // The first is open already.
-  for title in titles {
+  for title in titles[..4] {
     if was_among_tabs { tab.focus(css("[aria-selected=true]")) }
     if is_touch { tab.tap(title) } else { tab.click(title) }
     tab.press("right")

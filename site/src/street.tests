@@ -1,6 +1,6 @@
 import test_tabs { css, open_tab }
 import ./neighbors { Neighbor }
-import ./playing { begins_on, habits, knock, play_week, press_keys, turn_to }
+import ./playing { begins_on, habits, knock, play_week, press_keys, stored_save, turn_to }
 
 with test_tabs
 
@@ -56,12 +56,12 @@ test "a knock is answered for the version that's showing" {
 test "a second version wins no promise until the week has passed" {
   tab = open_tab("/")
   press_keys(tab, "a right")
-  saved = tab.stored(:local, "progress")
+  saved = stored_save(tab)
   knock(tab, "Cleo")
   expect tab.texts(css(".speech"))
     == ["Cleo: Perhaps. But we compare notes, and you told Agnes another story. One a week!"]
   expect tab.attribute(css(".in-doorway .face[data-who=cleo]"), "data-mood") == "peeved"
-  expect tab.stored(:local, "progress") == saved
+  expect stored_save(tab) == saved
   expect tab.texts(css(".advice"))
     == ["Agnes will soften. Go back to your story for more, or let the week pass."]
 
@@ -77,13 +77,13 @@ test "a neighbor who has promised rejects all the blame, and the promise stands"
   press_keys(tab, "a b e right right right w d f b w c right right right")
   expect tab.texts(css(".blame p")) == ["This version blames Cleo alone."]
   expect tab.attribute(css(".in-doorway .face[data-who=cleo]"), "data-mood") == "sheepish"
-  (saved, advice) = (tab.stored(:local, "progress"), tab.texts(css(".advice")))
+  (saved, advice) = (stored_save(tab), tab.texts(css(".advice")))
 
   tab.press("c")
   expect tab.texts(css(".speech")) == ["{cleos_rejection} My promise stands."]
   expect tab.attribute(css(".in-doorway .face[data-who=cleo]"), "data-mood") == "furious"
   expect tab.count(css(".house text")) == 0 and tab.texts(css("#habit-cleo")) == ["petty → kind"]
-  expect tab.stored(:local, "progress") == saved and tab.texts(css(".advice")) == advice
+  expect stored_save(tab) == saved and tab.texts(css(".advice")) == advice
 
   press_keys(tab, "left left left c")
   expect tab.texts(css(".speech")) == ["Cleo: You have my word already. Give me until next week."]

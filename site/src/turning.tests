@@ -1,6 +1,6 @@
 // The wheel turns all week, and some steps bring it back to the version that was told.
 import test_tabs { BrowserTab, css, open_tab, wait }
-import ./playing { begins_on, habits, press_keys }
+import ./playing { begins_on, click_at, habits, press_keys, put_save, stored_save }
 
 with test_tabs
 
@@ -25,15 +25,13 @@ test "after a promise, the wheel retells this week's deeds, and the promise stay
 test "a tap on a face saves nothing, and Back to my story finds the same promises" {
   tab = open_tab("/")
   press_keys(tab, "a b e")
-  saved = tab.stored(:local, "progress")
-  tab.point_at(css(".dial"), 0.0, 145.0)
-  tab.pointer_down()
-  tab.pointer_up()
-  expect begins_on(tab, "Thursday") and tab.stored(:local, "progress") == saved
+  saved = stored_save(tab)
+  click_at(tab, 0.0, 145.0)
+  expect begins_on(tab, "Thursday") and stored_save(tab) == saved
   expect tab.texts(css(".blame p")) == ["This version blames Dev, Edie and Fitz."]
 
   tab.click("Back to my story")
-  expect begins_on(tab, "Monday") and tab.stored(:local, "progress") == saved
+  expect begins_on(tab, "Monday") and stored_save(tab) == saved
   expect habits(tab) == "petty → kind, cruel → petty, petty, petty, petty → kind, cruel"
 }
 
@@ -122,8 +120,8 @@ test "a press that only catches up with another tab shows the version that was t
   tab = open_tab("/")
   press_keys(tab, "a right")
   newest = `{"casefiles":{"usual_week":{"moves":[{"knock":["dev","dev"]}]}}}`
-  tab.store(:local, "progress", newest, is_heard: false)
+  put_save(tab, newest, is_heard: false)
   tab.press(each("f", "w", "u"))
-  expect begins_on(tab, "Thursday") and tab.stored(:local, "progress") == newest
+  expect begins_on(tab, "Thursday") and stored_save(tab) == newest
   expect tab.count(css(".speech")) == 0
 }

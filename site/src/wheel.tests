@@ -1,6 +1,6 @@
 import test_tabs { BrowserTab, css, open_blank_tab, open_tab, wait }
 import ./neighbors { Neighbor }
-import ./playing { begins_on }
+import ./playing { begins_on, click_at, stored_save }
 
 with test_tabs
 
@@ -31,14 +31,14 @@ test "the wheel brings the first deed to the top, and follows a drag once it's o
   expect is_turned_by(tab, -60)
 
   tab.press("b")
-  saved = tab.stored(:local, "progress")
+  saved = stored_save(tab)
   tab.point_at(css(".dial"), 125.0, 72.0)
   tab.pointer_down()
   tab.point_at(css(".dial"), -125.0, 72.0)
   expect begins_on(tab, "Saturday")
   tab.pointer_up()
   expect is_turned_by(tab, 60) and begins_on(tab, "Saturday")
-  expect tab.stored(:local, "progress") == saved
+  expect stored_save(tab) == saved
 }
 
 test "an arrow runs from the doer to the target" {
@@ -54,9 +54,7 @@ test "an arrow runs from the doer to the target" {
 test "a tap on a face begins there, and a tap on the middle does nothing" {
   tab = open_tab("/")
   for (across, down) in [(125.0, 72.0), (-20.0, 20.0)] {
-    tab.point_at(css(".dial"), across, down)
-    tab.pointer_down()
-    tab.pointer_up()
+    click_at(tab, across, down)
     expect begins_on(tab, "Wednesday")
   }
 }
@@ -139,12 +137,6 @@ test "a second finger is ignored while the first is on the wheel" {
   tab.finger_up(finger: 2)
   tab.finger_up()
   expect begins_on(tab, "Wednesday")
-}
-
-fn click_at(tab: BrowserTab, across: F64, down: F64) {
-  tab.point_at(css(".dial"), across, down)
-  tab.pointer_down()
-  tab.pointer_up()
 }
 
 // Each run of clicks moves down the face that's two seats from the top, whoever that is by then.
