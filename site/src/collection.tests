@@ -1,4 +1,5 @@
 import test_tabs { css, open_tab }
+import ./keys { win_five_on_one_late }
 import ./playing { habits, open_title, open_your_own, press_keys }
 
 with test_tabs
@@ -6,7 +7,7 @@ with test_tabs
 test "each homemade quarrel keeps its game and medal, and is listed to reopen" {
   set_time_limit(120s)
   tab = open_tab("/?quarrel=baaaaa")
-  press_keys(tab, "c w a d e w b f w")
+  press_keys(tab, win_five_on_one_late)
   tab.visit("/?quarrel=cCdaaa")
   press_keys(tab, "a w")
   tab.click("3. Bad Blood")

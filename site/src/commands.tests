@@ -1,4 +1,5 @@
 import test_tabs { BrowserTab, css, open_tab }
+import ./keys { strand_fitz }
 import ./playing { begins_on, habits, press_keys, stored_save }
 
 with test_tabs
@@ -11,7 +12,7 @@ fn hold(tab: BrowserTab, key: Str, repeats: Int) {
 
 test "a held U takes back one move, and the next press takes back another" {
   tab = open_tab("/")
-  press_keys(tab, "a b e w left f b c w d")
+  press_keys(tab, strand_fitz)
   hold(tab, "u", 12)
   expect tab.is_visible("Week 3") and habits(tab) == "kind, kind, kind, petty, kind, petty"
   tab.press("u")
@@ -35,7 +36,7 @@ test "a held arrow goes on turning the wheel" {
 // It tries every letter, and so will cover a shortcut that's added later.
 test "holding a key is the same as pressing it once, except for the arrows" {
   set_time_limit(120s)
-  earlier = each("", "a b w e", "a b e w left f b c w d")
+  earlier = each("", "a b w e", strand_fitz)
   repeats = each(1, 5)
   (held, pressed) = (open_tab("/", browser: "held"), open_tab("/", browser: "pressed"))
   for tab in [held, pressed] { press_keys(tab, earlier) }

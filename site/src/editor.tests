@@ -1,4 +1,5 @@
 import test_tabs { BrowserTab, css, open_tab }
+import ./keys { win_five_on_one }
 import ./playing { fill_in, habits, open_title, open_your_own, press_keys, stored_save }
 
 with test_tabs
@@ -21,7 +22,7 @@ test "a tangle shows its par as it's edited, and can be played for a star" {
 
   tab.type("Agnes’s habit", "petty")
   tab.click("Play")
-  press_keys(tab, "a c d e w b f w")
+  press_keys(tab, win_five_on_one)
   expect tab.texts(css(".epilogue h2")) == ["The circle turns kind"]
   expect tab.texts(css("[role=tab]:has(.medal.perfect)")) == ["Your Own"]
   tab.click(css(".epilogue button", text: "New quarrel"))

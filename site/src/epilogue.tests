@@ -1,4 +1,5 @@
 import test_tabs { css, open_tab, wait }
+import ./keys { break_usual_week, win_as_in_readme, win_long_grudge }
 import ./playing { knock, open_title, play_two_weeks, play_week, press_keys, stored_save, turn_to }
 
 with test_tabs
@@ -82,7 +83,7 @@ test "the last page closes for good when another tab takes its ending away" {
 
 test "Try it again asks before it wipes a broken circle, but not a kind one" {
   tab = open_tab("/")
-  press_keys(tab, "a b e w left f b c w d w")
+  press_keys(tab, break_usual_week)
   tab.click("Try it again")
   expect tab.has_text(css("dialog:not(.epilogue)"), "Undo can take the last week back")
   tab.click("Cancel")
@@ -98,7 +99,7 @@ test "Try it again asks before it wipes a broken circle, but not a kind one" {
 
 test "declining to try a broken circle again changes nothing, and accepting starts over" {
   tab = open_tab("/")
-  press_keys(tab, "a b e w left f b c w d w")
+  press_keys(tab, break_usual_week)
   before = (tab.screen(), stored_save(tab))
   tab.click("Try it again")
   if each(false, true) { tab.press("escape") } else { tab.click("Cancel") }
@@ -113,7 +114,7 @@ test "declining to try a broken circle again changes nothing, and accepting star
 
 test "once the circle is kind, a knock gets small talk, and W only opens the last page again" {
   tab = open_tab("/")
-  press_keys(tab, "a b e w right right right d f b w f c w")
+  press_keys(tab, win_as_in_readme)
   tab.click("See the street")
   expect tab.is_disabled("Hint")
   saved = stored_save(tab)
@@ -126,7 +127,7 @@ test "once the circle is kind, a knock gets small talk, and W only opens the las
 test "The Long Grudge's last page leads to the homemade quarrel that was last open" {
   tab = open_tab("/?quarrel=baaaaa")
   tab.click("4. The Long Grudge")
-  press_keys(tab, "left left e a w e a w left left c d f b w c f b w")
+  press_keys(tab, win_long_grudge)
   expect tab.texts(css(".score")) == ["It took you 4 weeks. Nobody could have done it faster."]
   tab.click("Next: Your Own")
   expect open_title(tab) == "Your Own" and tab.count(css(".editor")) == 0

@@ -1,6 +1,7 @@
 // What has to be in sight together, on a phone and on a small laptop.
 import random
 import test_tabs { BrowserTab, css, open_blank_tab, role, wait }
+import ./keys { win_usual_week }
 import ./model { Tangle, pars }
 import ./playing { open_with, press_keys, put_save, titles }
 import ./readback { named_in }
@@ -84,7 +85,7 @@ test "the week is in sight with a medal, and past par" {
   set_time_limit(120s)
   (width, height) = each((390, 844), (1024, 700))
   tab = open_window(width, height, :finger)
-  press_keys(tab, "a b e right right right w d f b w f c w")
+  press_keys(tab, win_usual_week)
   tab.click("Try it again")
   tab.reload()
   expect_week_in_sight(tab, width, height)
@@ -118,7 +119,7 @@ test "the main button's words fit it on a tablet and on a small phone" {
   tab = open_window(width, height, :finger)
   tab.press("a")
   expect not tab.overflows_horizontally("Let the week pass")
-  press_keys(tab, "b e right right right w d f b w f c w")
+  press_keys(tab, win_usual_week)
   tab.click("See the street")
   expect not tab.overflows_horizontally("Read the last page")
 }

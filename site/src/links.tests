@@ -1,4 +1,5 @@
 import test_tabs { BrowserTab, css, open_tab, wait }
+import ./keys { win_in_six_weeks }
 import ./playing {
   begins_on, fill_in, open_title, open_with, open_your_own, press_keys, shows_loss, stored_damage,
   stored_save, titles, turn_to,
@@ -162,7 +163,7 @@ test "a panel and an excuse name the worst harm, and the earliest on a tie" {
 test "a quarrel of six weeks earns a star, which stays when it breaks with five left" {
   tab = open_tab("/?quarrel=BCDEAa")
   expect tab.is_visible("Can all six be kind in 6 weeks?")
-  press_keys(tab, "a w a f w right right b c w b c w right right d e w d e w")
+  press_keys(tab, win_in_six_weeks)
   expect tab.count(css(".medal.perfect")) == 1
   tab.click("Try it again")
   turn_to(tab, "Monday")

@@ -1,4 +1,5 @@
 import test_tabs { css, open_tab }
+import ./keys { pass_par }
 import ./playing { confirm_start_over, knock, play_two_weeks, play_week, press_keys }
 
 with test_tabs
@@ -37,7 +38,7 @@ test "W leaves the hint up if the week can't pass" {
 
 test "the challenge changes once the week's number is above par" {
   tab = open_tab("/")
-  press_keys(tab, "a w b w e w")
+  press_keys(tab, pass_par)
   expect tab.is_visible("Week 4")
   expect tab.is_visible("Past the perfect 3 weeks. Can all six still be kind?")
   tab.press("u")

@@ -1,4 +1,5 @@
 import test_tabs { css, open_tab }
+import ./keys { break_usual_week, leave_cleo_and_fitz }
 import ./neighbors { Neighbor }
 import ./playing { begins_on, habits, knock, play_week, press_keys, stored_save, turn_to }
 
@@ -74,7 +75,7 @@ const cleos_rejection = "Cleo: So it’s all my fault, and nobody else’s? I wo
 
 test "a neighbor who has promised rejects all the blame, and the promise stands" {
   tab = open_tab("/")
-  press_keys(tab, "a b e right right right w d f b w c right right right")
+  press_keys(tab, "{leave_cleo_and_fitz} c right right right")
   expect tab.texts(css(".blame p")) == ["This version blames Cleo alone."]
   expect tab.attribute(css(".in-doorway .face[data-who=cleo]"), "data-mood") == "sheepish"
   (saved, advice) = (stored_save(tab), tab.texts(css(".advice")))
@@ -94,7 +95,7 @@ test "a neighbor who has promised rejects all the blame, and the promise stands"
 
 test "a neighbor who hasn't promised only rejects, and one who has needs no excuse" {
   tab = open_tab("/")
-  press_keys(tab, "a b e right right right w d f b w right right right c")
+  press_keys(tab, "{leave_cleo_and_fitz} right right right c")
   expect tab.texts(css(".speech")) == [cleos_rejection]
 
   other = open_tab("/", browser: "other")
@@ -128,7 +129,7 @@ test "a double click on a door knocks once" {
 
 test "in a broken circle, the last quarreler slams the door, until the next knock" {
   tab = open_tab("/")
-  press_keys(tab, "a b e w left f b c w d w")
+  press_keys(tab, break_usual_week)
   tab.click("See the street")
   tab.press("f")
   expect tab.texts(css(".blame p")) == ["This version blames Fitz alone."]
