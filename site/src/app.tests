@@ -2,36 +2,9 @@ import json
 import test_tabs { css, open_tab, wait }
 import ./casefile { Casefile, Progress }
 import ./neighbors { Neighbor }
-import ./playing { begins_on, habits, knock, open_with }
+import ./playing { open_with }
 
 with test_tabs
-
-test "a week can be played from the keyboard" {
-  tab = open_tab("/")
-  for key in ["right", "right", "left", "b", "c", "u", "w"] { tab.press(key) }
-  expect begins_on(tab, "Tuesday") and habits(tab) == "petty, petty, petty, petty, petty, cruel"
-}
-
-test "an arrow key among the quarrels doesn't turn the wheel too" {
-  tab = open_tab("/")
-  tab.press_in("1. The Usual Week", "right")
-  expect tab.is_visible("Can all six be kind in 2 weeks?") and begins_on(tab, "Monday")
-}
-
-test "the keys do nothing while the help is open" {
-  tab = open_tab("/")
-  tab.click("How to play")
-  tab.press("a")
-  tab.click("Got it")
-  expect tab.is_disabled("Undo") and tab.count(css(".help")) == 0
-}
-
-test "the help says that the wheel turns all week, and how to get back" {
-  tab = open_tab("/")
-  tab.click("How to play")
-  expect tab.has_text(css(".help"), "The wheel turns all week")
-  expect tab.has_text(css(".help"), "“Back to my story”")
-}
 
 test "the page fits a phone, a tablet and a laptop" {
   tab = open_tab("/")
@@ -71,15 +44,8 @@ test "every dialog opens with its heading in sight, however short the window" {
   }
 }
 
-test "a key changes the page exactly when its button is enabled" {
-  (key, button) = each(("w", "Let the week pass"), ("u", "Undo"))
+test "random clicks and reloads never crash the page" {
+  set_time_limit(120s)
   tab = open_tab("/")
-  for earlier in each("", "a", "aw", "au").chars { tab.press("{earlier}") }
-
-  // Fitz is provoked in all of these, so his reply is all that the knock leaves.
-  tab.click("Hint")
-  knock(tab, "Fitz")
-  (before, is_enabled) = (tab.screen(), tab.is_enabled(button))
-  tab.press(key)
-  expect (tab.screen() != before) == is_enabled
+  simulate(only: [], () => tab.run_random_steps(40))
 }

@@ -28,6 +28,17 @@ test "each doer's remark suits how their deed reads" {
   ]
 }
 
+test "a panel and an excuse name the worst harm, and the earliest on a tie" {
+  tab = open_tab("/?quarrel=cCdaaa")
+  expect tab.texts(css(".stamp"))[2] == "Patience"
+  expect tab.texts(css(".caption"))[2].contains("even after Boris’s trombone")
+  tab.press("c")
+  expect tab.has_text(css(".speech"), "Boris’s trombone")
+  tab.press("right")
+  expect tab.texts(css(".stamp"))[5] == "Revenge"
+  expect tab.texts(css(".caption"))[5].contains("fuming over Dev’s leaf blower")
+}
+
 test "a panel draws its doer, its target and whoever provoked it" {
   tab = open_tab("/")
   expect tab.attribute(css(".panel:nth-child(4) .doer .face"), "data-who") == "dev"

@@ -1,8 +1,27 @@
 import test_tabs { BrowserTab, css, open_tab }
 import ./keys { strand_fitz }
-import ./playing { begins_on, habits, press_keys, stored_save }
+import ./playing { begins_on, habits, knock, press_keys, stored_save }
 
 with test_tabs
+
+test "a week can be played from the keyboard" {
+  tab = open_tab("/")
+  for key in ["right", "right", "left", "b", "c", "u", "w"] { tab.press(key) }
+  expect begins_on(tab, "Tuesday") and habits(tab) == "petty, petty, petty, petty, petty, cruel"
+}
+
+test "a key changes the page exactly when its button is enabled" {
+  (key, button) = each(("w", "Let the week pass"), ("u", "Undo"))
+  tab = open_tab("/")
+  for earlier in each("", "a", "aw", "au").chars { tab.press("{earlier}") }
+
+  // Fitz is provoked in all of these, so his reply is all that the knock leaves.
+  tab.click("Hint")
+  knock(tab, "Fitz")
+  (before, is_enabled) = (tab.screen(), tab.is_enabled(button))
+  tab.press(key)
+  expect (tab.screen() != before) == is_enabled
+}
 
 fn hold(tab: BrowserTab, key: Str, repeats: Int) {
   tab.key_down(key)

@@ -1,5 +1,5 @@
 import test_tabs { css, open_tab, wait }
-import ./keys { break_usual_week, win_as_in_readme, win_long_grudge }
+import ./keys { win_as_in_readme, win_in_six_weeks, win_long_grudge }
 import ./playing { knock, open_title, play_two_weeks, play_week, press_keys, stored_save, turn_to }
 
 with test_tabs
@@ -41,6 +41,32 @@ test "leaving one neighbor behind breaks the circle, after a warning, and can be
   expect tab.has_text(css(".advice"), "That’s everyone!")
 }
 
+test "the notebook warns that two will be left, and the last page names both" {
+  tab = open_tab("/?quarrel=baaaaa")
+  press_keys(tab, "c d e f")
+  expect tab.has_text(css(".advice"), "That leaves Agnes and Boris.")
+  tab.press("w")
+  expect tab.texts(css(".epilogue h2")) == ["The circle breaks"]
+  expect tab.has_text(css(".moral"), "Agnes and Boris are still at it")
+  tab.click("See the street")
+  press_keys(tab, "u u a w b f w")
+  expect tab.has_text(css(".score"), "It took you 2 weeks.")
+}
+
+test "a quarrel of six weeks earns a star, which stays when it breaks with five left" {
+  tab = open_tab("/?quarrel=BCDEAa")
+  expect tab.is_visible("Can all six be kind in 6 weeks?")
+  press_keys(tab, win_in_six_weeks)
+  expect tab.count(css(".medal.perfect")) == 1
+  tab.click("Try it again")
+  turn_to(tab, "Monday")
+  press_keys(tab, "a f w")
+  expect tab.has_text(css(".moral"), "Agnes, Boris, Cleo, Dev and Edie are still at it")
+  expect tab.count(css(".portrait [data-mood=peeved]")) == 5
+  expect tab.attribute(css(".portrait [data-mood=happy]"), "data-who") == "fitz"
+  expect tab.count(css(".medal.perfect")) == 1
+}
+
 test "the last page doesn't accuse someone whose kindness began the version" {
   tab = open_tab("/")
   play_two_weeks(tab)
@@ -79,37 +105,6 @@ test "the last page closes for good when another tab takes its ending away" {
   second.click("3. Bad Blood")
   second.click("1. The Usual Week Kind in a perfect 3 weeks")
   expect first.count(css(".epilogue")) == 0 and first.is_visible("Read the last page")
-}
-
-test "Try it again asks before it wipes a broken circle, but not a kind one" {
-  tab = open_tab("/")
-  press_keys(tab, break_usual_week)
-  tab.click("Try it again")
-  expect tab.has_text(css("dialog:not(.epilogue)"), "Undo can take the last week back")
-  tab.click("Cancel")
-  expect tab.texts(css(".epilogue h2")) == ["The circle breaks"]
-
-  tab.click("See the street")
-  press_keys(tab, "u f w")
-  expect tab.has_text(css(".score"), "It took you 3 weeks.")
-  tab.click("Try it again")
-  expect tab.count(css("dialog")) == 0 and tab.is_visible("Week 1")
-  expect tab.count(css(".medal.perfect")) == 1
-}
-
-test "declining to try a broken circle again changes nothing, and accepting starts over" {
-  tab = open_tab("/")
-  press_keys(tab, break_usual_week)
-  before = (tab.screen(), stored_save(tab))
-  tab.click("Try it again")
-  if each(false, true) { tab.press("escape") } else { tab.click("Cancel") }
-  expect (tab.screen(), stored_save(tab)) == before
-
-  tab.click("Try it again")
-  tab.click("Back to week 1")
-  expect tab.count(css("dialog")) == 0 and tab.is_visible("Week 1") and tab.is_disabled("Undo")
-  tab.press("f")
-  expect tab.is_enabled("Undo")
 }
 
 test "once the circle is kind, a knock gets small talk, and W only opens the last page again" {

@@ -1,8 +1,7 @@
 import test_tabs { BrowserTab, css, open_tab, wait }
-import ./keys { win_in_six_weeks }
 import ./playing {
   begins_on, fill_in, open_title, open_with, open_your_own, press_keys, shows_loss, stored_damage,
-  stored_save, titles, turn_to,
+  stored_save, titles,
 }
 
 with test_tabs
@@ -135,43 +134,6 @@ test "a link keeps what can be read of a damaged save, and still tells of the lo
   tab = open_with(damaged, address: "/?quarrel=baaaaa")
   expect tab.is_visible("Week 2") and tab.is_visible("Your medal: Kind in 3 weeks")
   expect shows_loss(tab) and stored_damage(tab) == damaged
-}
-
-test "the notebook warns that two will be left, and the last page names both" {
-  tab = open_tab("/?quarrel=baaaaa")
-  press_keys(tab, "c d e f")
-  expect tab.has_text(css(".advice"), "That leaves Agnes and Boris.")
-  tab.press("w")
-  expect tab.texts(css(".epilogue h2")) == ["The circle breaks"]
-  expect tab.has_text(css(".moral"), "Agnes and Boris are still at it")
-  tab.click("See the street")
-  press_keys(tab, "u u a w b f w")
-  expect tab.has_text(css(".score"), "It took you 2 weeks.")
-}
-
-test "a panel and an excuse name the worst harm, and the earliest on a tie" {
-  tab = open_tab("/?quarrel=cCdaaa")
-  expect tab.texts(css(".stamp"))[2] == "Patience"
-  expect tab.texts(css(".caption"))[2].contains("even after Boris’s trombone")
-  tab.press("c")
-  expect tab.has_text(css(".speech"), "Boris’s trombone")
-  tab.press("right")
-  expect tab.texts(css(".stamp"))[5] == "Revenge"
-  expect tab.texts(css(".caption"))[5].contains("fuming over Dev’s leaf blower")
-}
-
-test "a quarrel of six weeks earns a star, which stays when it breaks with five left" {
-  tab = open_tab("/?quarrel=BCDEAa")
-  expect tab.is_visible("Can all six be kind in 6 weeks?")
-  press_keys(tab, win_in_six_weeks)
-  expect tab.count(css(".medal.perfect")) == 1
-  tab.click("Try it again")
-  turn_to(tab, "Monday")
-  press_keys(tab, "a f w")
-  expect tab.has_text(css(".moral"), "Agnes, Boris, Cleo, Dev and Edie are still at it")
-  expect tab.count(css(".portrait [data-mood=peeved]")) == 5
-  expect tab.attribute(css(".portrait [data-mood=happy]"), "data-who") == "fitz"
-  expect tab.count(css(".medal.perfect")) == 1
 }
 
 test "the rest of an address stays out of a copied link, and Copied! goes by itself" {

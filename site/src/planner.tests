@@ -1,17 +1,6 @@
 import ./circle { Conduct }
 import ./quarrels { Quarrel, the_four }
 
-test "each quarrel is one circle of harm, which passes through all six" {
-  circle = the_four[each(0..the_four.size)].circle()
-  var met = Set<Neighbor>(), who = Neighbor.agnes
-  for _ in 0..6 {
-    who = circle.deed(who).target
-    met.add(who)
-  }
-
-  expect met.size == 6 and circle.quarrelers().size == 6
-}
-
 test "each quarrel's par is the fewest weeks that it can take" {
   for quarrel in the_four {
     var planner = Planner()

@@ -1,5 +1,16 @@
 import ./model { Aim, aimed }
 
+test "each quarrel is one circle of harm, which passes through all six" {
+  circle = the_four[each(0..the_four.size)].circle()
+  var met = Set<Neighbor>(), who = Neighbor.agnes
+  for _ in 0..6 {
+    who = circle.deed(who).target
+    met.add(who)
+  }
+
+  expect met.size == 6 and circle.quarrelers().size == 6
+}
+
 fn spelled(letters: Str) -> Quarrel? { Quarrel.from_tangle(try read_tangle(letters)) }
 
 test "a tangle that equals one of the four is that quarrel" {

@@ -1,7 +1,7 @@
 // A save that's damaged keeps all that can be read.
 import test_tabs { BrowserTab, css }
 import ./playing {
-  confirm_start_over, habits, open_next, open_title, open_with, shows_loss, stored_damage,
+  confirm_start_over, habits, knock, open_next, open_title, open_with, shows_loss, stored_damage,
 }
 import ./quarrels { the_four }
 
@@ -37,6 +37,15 @@ test "text that can't be read at all starts afresh, and says so" with test_tabs 
   expect open_title(tab) == "1. The Usual Week" and tab.is_visible("Week 1")
   tab.press("a")
   expect stored_damage(tab) == cut_short
+}
+
+test "text that can't be read is set aside, and a new game can be played" with test_tabs {
+  unreadable = `{"quarrel":"a_fifth","casefiles":{"usual_week":{"best_weeks":3}}}`
+  tab = open_with(unreadable)
+  knock(tab, "Agnes")
+  tab.reload()
+  expect habits(tab) == "petty → kind, cruel, petty, petty, petty, cruel"
+  expect stored_damage(tab) == unreadable
 }
 
 // Each of these is JSON, and none is a quarrel, a casefile, a list of moves, a move or a medal.

@@ -219,9 +219,3 @@ test "in each week of a slow game, every door answers every version as the model
     end_week(tab, edit model)
   }
 }
-
-test "random clicks and reloads never crash the page" {
-  set_time_limit(120s)
-  tab = open_tab("/")
-  simulate(only: [], () => tab.run_random_steps(40))
-}

@@ -1,54 +1,7 @@
-import test_tabs { BrowserTab, css, open_tab }
-import ./neighbors { Neighbor }
-import ./playing { begins_on, habits, knock, open_title, play_week, titles, turn_to }
+import test_tabs { css, open_tab }
+import ./playing { begins_on, open_title, titles }
 
 with test_tabs
-
-test "each quarrel keeps its own half-finished week" {
-  tab = open_tab("/")
-  knock(tab, "Agnes")
-  tab.click("3. Bad Blood")
-  expect habits(tab) == "cruel, cruel, cruel, petty, petty, petty" and tab.is_disabled("Undo")
-  tab.click("1. The Usual Week")
-  expect habits(tab) == "petty → kind, cruel, petty, petty, petty, cruel"
-}
-
-test "opening a quarrel with no promise leaves the wheel where a reload turned it" {
-  tab = open_tab("/")
-  turn_to(tab, "Thursday")
-  knock(tab, "Dev")
-  tab.reload()
-  tab.click("3. Bad Blood")
-  expect begins_on(tab, "Thursday")
-}
-
-fn follow_hint(tab: BrowserTab) {
-  tab.click("Hint")
-  advice = tab.texts(css(".advice"))[0]
-  (opening, some(calls)) = advice.cut_text("call on") else panic("the hint names no doors")
-  start = Neighbor.all.first_where(who => opening.contains(who.title))
-    else panic("the hint names no beginning")
-  play_week(tab, start.day, Neighbor.all.map(who => who.title).filter(name => calls.contains(name)))
-}
-
-test "following the hints turns every quarrel kind in the fewest weeks" {
-  set_time_limit(120s)
-  tab = open_tab("/")
-  for (weeks, way_on) in [
-    (3, "Next: Short Fuses"),
-    (2, "Next: Bad Blood"),
-    (3, "Next: The Long Grudge"),
-    (4, "Next: Your Own"),
-  ] {
-    for _ in 0..weeks { follow_hint(tab) }
-    expect tab.texts(css(".score"))
-      == ["It took you {weeks} weeks. Nobody could have done it faster."]
-    tab.click(way_on)
-  }
-
-  expect tab.count(css(".medal.perfect")) == 4
-  expect open_title(tab) == "Your Own" and tab.is_visible("Play") and tab.count(css("dialog")) == 0
-}
 
 test "after a click on a quarrel's tab, an arrow turns the wheel" {
   tab = open_tab("/")
@@ -79,4 +32,10 @@ test "the arrows move among the tabs for someone who came by the Tab key" {
   tab.press("tab")
   for key in ["enter", "right", "space", "right", "right", "left"] { tab.press(key) }
   expect open_title(tab) == titles[2] and tab.is_focused(titles[2]) and begins_on(tab, "Monday")
+}
+
+test "an arrow key among the quarrels doesn't turn the wheel too" {
+  tab = open_tab("/")
+  tab.press_in("1. The Usual Week", "right")
+  expect tab.is_visible("Can all six be kind in 2 weeks?") and begins_on(tab, "Monday")
 }

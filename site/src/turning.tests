@@ -1,6 +1,6 @@
 // The wheel turns all week, and some steps bring it back to the version that was told.
 import test_tabs { BrowserTab, css, open_tab, wait }
-import ./playing { begins_on, click_at, habits, press_keys, put_save, stored_save }
+import ./playing { begins_on, click_at, habits, knock, press_keys, put_save, stored_save }
 
 with test_tabs
 
@@ -92,6 +92,15 @@ test "opening a quarrel shows the version that was told, if its week has a promi
   expect begins_on(tab, "Tuesday") and banner(tab) == "IT ALL BEGAN…"
   tab.click("1. The Usual Week")
   expect begins_on(tab, "Monday") and banner(tab) == "ON THE RECORD"
+}
+
+test "opening a quarrel with no promise leaves the wheel where a reload turned it" {
+  tab = open_tab("/")
+  playing.turn_to(tab, "Thursday")
+  knock(tab, "Dev")
+  tab.reload()
+  tab.click("3. Bad Blood")
+  expect begins_on(tab, "Thursday")
 }
 
 test "canceling the editor leaves the wheel turned away, and playing the same quarrel doesn't" {
